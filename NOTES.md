@@ -1,0 +1,18 @@
+# Notes
+
+## Open questions
+- **How far does "may continue beyond the data" go?** It's taken widely. A catchment is marked if it
+  reaches the edge or a gap, and also if land that does could overflow into it. From the data alone,
+  a valley that leaves the map can't be told from half of a lake basin, so some marks are false alarms.
+- **Are cells square?** The spec gives one cell size, so they are, and a grid in degrees has to be
+  projected first.
+
+## Rules that must always hold
+1. Water from every cell finds a way off the map, even across a flat lake bed, and never climbs.
+2. A catchment is exactly the land that drains to its point: no cell is left out or counted twice,
+   and its boundary and its area agree.
+3. A catchment that may continue beyond the data is always marked as possibly incomplete.
+4. A point beside a creek snaps to that creek, however large a river is nearby, and I'm told where
+   it moved.
+5. The streams join up: each one runs into another or off the map.
+6. A grid or a question that makes no sense is refused with a reason, and never gets a made-up answer.

@@ -1,0 +1,1 @@
+// Turns an elevation grid into streams and catchments.
