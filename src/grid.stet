@@ -1,0 +1,144 @@
+// The survey, checked and laid out for the rest of the library.
+//
+// Cells are stored row by row, with a margin of one cell all round. The margin is off the map, so
+// every cell on the map has eight neighbors. An *index* is a position in that layout, and a Cell is
+// a position as the caller counts it.
+
+// A cell of the caller's grid. Column 0 of row 0 is the first elevation, at the top left.
+pub data Cell { column: Int, row: Int }
+
+// Why a grid was refused.
+pub type GridError =
+  | empty
+  | too_large
+  | wrong_count(expected: Int, given: Int)
+  | bad_cell_size
+  | infinite_elevation(Cell)
+
+GridError is Shown {
+  fn text(self) -> Text {
+    match self {
+      :empty => "a grid needs at least one column and one row"
+      :too_large => "a grid and a margin of one cell around it must have fewer than 2^32 cells"
+      :wrong_count(expected, given) => "expected {expected} elevations, but got {given}"
+      :bad_cell_size => "the cell size must be positive, and give areas that a float can hold"
+      :infinite_elevation(cell) =>
+        "the elevation at column {cell.column}, row {cell.row} is infinite"
+    }
+  }
+}
+
+// Where there's a choice between equals, the earliest row here wins.
+pub table Direction | columns: Int | rows: Int | length: F32 {
+  east              | 1            | 0         | 1.0
+  south             | 0            | 1         | 1.0
+  west              | -1           | 0         | 1.0
+  north             | 0            | -1        | 1.0
+  south_east        | 1            | 1         | 1.4142135
+  south_west        | -1           | 1         | 1.4142135
+  north_west        | -1           | -1        | 1.4142135
+  north_east        | 1            | -1        | 1.4142135
+}
+
+// A `gap` has no elevation, but surveyed land encloses it. Missing data that reaches the grid's
+// edge, such as the sea, is `off_map`.
+pub type Kind = surveyed | gap | off_map
+
+pub type Grid {
+  pub readonly columns: Size,
+  pub readonly rows: Size,
+  pub readonly cell_size: F64,
+  pub readonly kinds: List<Kind>,
+  // A cell with no elevation is bottomless, so that the flood fills a gap as it would a pit.
+  pub readonly ground: List<F32>,
+}
+
+// Indexes and counts of cells are kept in 32 bits, which halves the memory that they take.
+const max_indexes = (1 << 32) - 1
+
+// An elevation is missing if it's NaN, or equal to `no_data`.
+pub fn Grid.new(columns: Size, rows: Size, cell_size: F64, elevations: [F32], no_data: F32?) -> Grid
+    fails GridError {
+  if columns == 0 or rows == 0 { fail :empty }
+  size = (columns + 2).checked_mul(rows + 2) else fail :too_large
+  if size > max_indexes { fail :too_large }
+  if elevations.size != columns * rows { fail :wrong_count(columns * rows, elevations.size) }
+
+  cell_area = cell_size * cell_size
+  if not (cell_size > 0.0 and cell_area > 0.0 and (cell_area * F64(size)).is_finite()) {
+    fail :bad_cell_size
+  }
+
+  stride = columns + 2
+  var kinds = List.filled(size, Kind.off_map), ground = List.filled(size, -F32.infinity())
+  for row in 0..rows {
+    for column in 0..columns {
+      elevation = elevations[row * columns + column]
+      index = (row + 1) * stride + column + 1
+      if elevation.is_nan() or no_data == elevation {
+        kinds[index] = :gap
+      } else if elevation.is_finite() {
+        kinds[index] = :surveyed
+        ground[index] = elevation
+      } else {
+        fail :infinite_elevation(Cell { column, row })
+      }
+    }
+  }
+
+  remove_open_gaps(edit kinds, stride)
+  Grid { columns, rows, cell_size, kinds, ground }
+}
+
+// Takes off the map each gap that's joined to the margin, even by a corner.
+fn remove_open_gaps(edit kinds: [Kind], stride: Int) {
+  var pending = List<Int>()
+  for start in 0..kinds.size {
+    if kinds[start] != :gap { continue }
+    if not Direction.all.any(way => kinds[start + offset(way, stride)] == :off_map) { continue }
+
+    kinds[start] = :off_map
+    pending.push(start)
+    while pending.pop() is some(index) {
+      for way in Direction.all {
+        neighbor = index + offset(way, stride)
+        if kinds[neighbor] == :gap {
+          kinds[neighbor] = :off_map
+          pending.push(neighbor)
+        }
+      }
+    }
+  }
+}
+
+fn offset(way: Direction, stride: Int) -> Int { way.rows * stride + way.columns }
+
+// How many indexes there are, with the margin's.
+pub fn Grid.size(self) -> Size { @kinds.size }
+
+pub fn Grid.contains(self, cell: Cell) -> Bool {
+  0 <= cell.column < @columns and 0 <= cell.row < @rows
+}
+
+pub fn Grid.index_of(self, cell: Cell) -> Int {
+  require @contains(cell)
+
+  (cell.row + 1) * (@columns + 2) + cell.column + 1
+}
+
+pub fn Grid.cell_at(self, index: Int) -> Cell {
+  Cell { column: index % (@columns + 2) - 1, row: index / (@columns + 2) - 1 }
+}
+
+pub fn Grid.neighbor(self, index: Int, way: Direction) -> Int { index + offset(way, @columns + 2) }
+
+pub fn Grid.is_on_map(self, index: Int) -> Bool { @kinds[index] != :off_map }
+
+// The first direction in which a single step leaves the map, if there is one.
+pub fn Grid.way_off(self, index: Int) -> Direction? {
+  for way in Direction.all {
+    if not @is_on_map(@neighbor(index, way)) { return way }
+  }
+
+  none
+}
