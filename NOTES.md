@@ -16,3 +16,9 @@
    it moved.
 5. The streams join up: each one runs into another or off the map.
 6. A grid or a question that makes no sense is refused with a reason, and never gets a made-up answer.
+
+## Other rules
+- Water leaves a cell for the one of its eight neighbors that's steepest downhill. Ties go east, south,
+  west, north, and then diagonally in the same turn.
+- A cell on the border of the map drains off it only if it has no lower neighbor.
+- A pit that could spill at two places of the same height spills at the first, counting row by row.

@@ -40,6 +40,17 @@ pub table Direction | columns: Int | rows: Int | length: F32 {
   north_east        | 1            | -1        | 1.4142135
 }
 
+pub table Direction.opposite(self) -> Direction {
+  :east       => :west
+  :south      => :north
+  :west       => :east
+  :north      => :south
+  :south_east => :north_west
+  :south_west => :north_east
+  :north_west => :south_east
+  :north_east => :south_west
+}
+
 // A `gap` has no elevation, but surveyed land encloses it. Missing data that reaches the grid's
 // edge, such as the sea, is `off_map`.
 pub type Kind = surveyed | gap | off_map

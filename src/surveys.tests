@@ -1,5 +1,8 @@
 // Made-up surveys for the tests.
 
+import random
+import ./grid { Grid }
+
 pub data Survey { columns: Size, rows: Size, elevations: List<F32> }
 
 // Reads a picture with a character for each cell. Elevations run from 0 to 9 and then from a to z,
@@ -15,3 +18,34 @@ pub fn drawn(picture: Str) -> Survey {
 
   Survey { columns: lines[0].size, rows: lines.size, elevations }
 }
+
+// Rough ground is full of pits, and terraced ground is full of flats and ties.
+pub type Landscape = rough | hills | terraces | two_levels
+
+// A survey of up to `max_side` cells a side. Half of them have missing data.
+pub fn generated(landscape: Landscape, seed: Int, max_side: Int) -> Survey {
+  var rng = random.new(seed)
+  columns = 1 + rng.below(max_side)
+  rows = 1 + rng.below(max_side)
+  missing_share = if rng.chance(0.5) { 0.0 } else { 0.3 * rng.float().powi(3) }
+  (across, down, tilt) = (rng.float(), rng.float(), rng.float() - 0.5)
+
+  var elevations = List<F32>()
+  for row in 0..rows {
+    for column in 0..columns {
+      hill = (F64(column) * across).sin() + (F64(row) * down).cos() + F64(row + column) * tilt
+      height = match landscape {
+        :rough => rng.float()
+        :hills => hill + 0.3 * rng.float()
+        :terraces => (hill + 0.3 * rng.float()).floor()
+        :two_levels => F64(rng.below(2))
+      }
+
+      elevations.push(if rng.chance(missing_share) { F32.nan() } else { F32(height) })
+    }
+  }
+
+  Survey { columns, rows, elevations }
+}
+
+pub fn Survey.grid(self) -> Grid { Grid.new(@columns, @rows, 10.0, @elevations, none) }
