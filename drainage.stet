@@ -1,1 +1,66 @@
 // Turns an elevation grid into streams and catchments.
+//
+// Lengths are in the unit of the cell size, and areas are in its square.
+
+import ./src/flood { Flow }
+import ./src/grid { Cell, Grid, GridError }
+
+// Why a question about a terrain was refused.
+pub type QueryError = outside_grid(Cell) | off_map(Cell)
+
+QueryError is Shown {
+  fn text(self) -> Text {
+    match self {
+      :outside_grid(cell) => "column {cell.column}, row {cell.row} is outside the grid"
+      :off_map(cell) => "column {cell.column}, row {cell.row} is beyond the surveyed land"
+    }
+  }
+}
+
+// An elevation grid whose drainage has been worked out. It never changes, so threads can share it.
+pub type Terrain { grid: Grid, flow: Flow }
+
+// Works out where the rain drains. The elevations go row by row from the top left, and `cell_size`
+// is the side of a square cell. An elevation is missing if it's NaN, or equal to `no_data`.
+export fn Terrain.new(
+  columns: Size,
+  rows: Size,
+  cell_size: F64,
+  elevations: [F32],
+  no_data: F32?,
+) -> Terrain fails GridError {
+  grid = Grid.new(columns, rows, cell_size, elevations, no_data)
+  flow = Flow.new(grid)
+  Terrain { grid, flow }
+}
+
+// The elevations with each pit filled to where it spills. A missing elevation is NaN.
+export fn Terrain.filled_elevations(self) -> List<F32> {
+  var elevations = List<F32>()
+  for row in 0..@grid.rows {
+    for column in 0..@grid.columns {
+      index = @grid.index_of(Cell { column, row })
+      elevations.push(if @grid.kinds[index] == :surveyed { @flow.levels[index] } else { F32.nan() })
+    }
+  }
+
+  elevations
+}
+
+// The cells that water passes through, from `start` to the one where it leaves the map.
+export fn Terrain.flow_path(self, start: Cell) -> List<Cell> fails QueryError {
+  var index = @index_on_map(start), path = List<Cell>()
+  while @grid.is_on_map(index) {
+    path.push(@grid.cell_at(index))
+    index = @flow.receiver(@grid, index)
+  }
+
+  path
+}
+
+fn Terrain.index_on_map(self, cell: Cell) -> Int fails QueryError {
+  if not @grid.contains(cell) { fail :outside_grid(cell) }
+  index = @grid.index_of(cell)
+  if not @grid.is_on_map(index) { fail :off_map(cell) }
+  index
+}
