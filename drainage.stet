@@ -4,21 +4,23 @@
 
 import ./src/flood { Flow }
 import ./src/grid { Cell, Grid, GridError }
+import ./src/streams { Stream }
 
 // Why a question about a terrain was refused.
-pub type QueryError = outside_grid(Cell) | off_map(Cell)
+pub type QueryError = outside_grid(Cell) | off_map(Cell) | bad_min_area
 
 QueryError is Shown {
   fn text(self) -> Text {
     match self {
       :outside_grid(cell) => "column {cell.column}, row {cell.row} is outside the grid"
       :off_map(cell) => "column {cell.column}, row {cell.row} is beyond the surveyed land"
+      :bad_min_area => "the area at which a stream begins must be zero or more"
     }
   }
 }
 
 // An elevation grid whose drainage has been worked out. It never changes, so threads can share it.
-pub type Terrain { grid: Grid, flow: Flow }
+pub type Terrain { grid: Grid, flow: Flow, counts: List<u32> }
 
 // Works out where the rain drains. The elevations go row by row from the top left, and `cell_size`
 // is the side of a square cell. An elevation is missing if it's NaN, or equal to `no_data`.
@@ -31,7 +33,8 @@ export fn Terrain.new(
 ) -> Terrain fails GridError {
   grid = Grid.new(columns, rows, cell_size, elevations, no_data)
   flow = Flow.new(grid)
-  Terrain { grid, flow }
+  counts = flow.accumulate(grid)
+  Terrain { grid, flow, counts }
 }
 
 // The elevations with each pit filled to where it spills. A missing elevation is NaN.
@@ -56,6 +59,13 @@ export fn Terrain.flow_path(self, start: Cell) -> List<Cell> fails QueryError {
   }
 
   path
+}
+
+// The stream network, cut at its junctions. A stream begins where at least `min_area` drains
+// through a cell.
+export fn Terrain.streams(self, min_area: F64) -> List<Stream> fails QueryError {
+  if not (min_area >= 0.0) { fail :bad_min_area }
+  streams.network(@grid, @flow, @counts, min_area)
 }
 
 fn Terrain.index_on_map(self, cell: Cell) -> Int fails QueryError {

@@ -1,4 +1,5 @@
-import ./src/surveys { Survey }
+import sim
+import ./src/surveys { Landscape, Survey }
 
 // Cells are 10 a side, so each has an area of 100.
 fn terrain_of(survey: Survey) -> Terrain {
@@ -29,4 +30,60 @@ test "a flow path runs to the last cell on the map" {
   expect terrain.flow_path(at(0, 1)) == [at(0, 1), at(1, 1), at(2, 1), at(3, 1)]
   expect terrain.flow_path(at(4, 1)) fails :off_map(Cell { column: 4, row: 1 })
   expect terrain.flow_path(each(at(-1, 0), at(5, 0), at(0, 3))) fails :outside_grid(_)
+}
+
+test "two creeks meet and carry on as one stream" {
+  terrain = drawn("""
+    7.7
+    6.6
+    .5.
+    .4.
+    """)
+  [west, east, trunk] = terrain.streams(200.0) else panic("there should be three streams")
+  expect west.cells == [at(0, 1), at(1, 2)] and west.flows_into == 2 and west.area == 200.0
+  expect east.cells == [at(2, 1), at(1, 2)] and east.flows_into == 2 and east.area == 200.0
+  expect trunk.cells == [at(1, 2), at(1, 3)] and trunk.flows_into is none and trunk.area == 600.0
+
+  expect terrain.streams(200.1).size == 1
+  expect terrain.streams(each(600.1, F64.infinity())).is_empty()
+  expect terrain.streams(each(-1.0, F64.nan())) fails :bad_min_area
+}
+
+// For each cell on the map, the cells whose water passes through it.
+fn plain_catchments(terrain: Terrain, survey: Survey) -> Map<Cell, List<Cell>> {
+  var catchments = Map<Cell, List<Cell>>()
+  for row in 0..survey.rows {
+    for column in 0..survey.columns {
+      path = terrain.flow_path(at(column, row)) catch :off_map(_) { continue }
+      for cell in path { catchments.get_or_insert(cell, []).push(at(column, row)) }
+    }
+  }
+
+  catchments
+}
+
+test "streams join up, and cover each cell that drains enough" (landscape: Landscape, seed: Int) {
+  survey = surveys.generated(landscape, seed, 14)
+  terrain = terrain_of(survey)
+  catchments = plain_catchments(terrain, survey)
+  min_cells = Sim.below(8)
+  network = terrain.streams(100.0 * F64(min_cells))
+
+  var covered = Set<Cell>()
+  for position, stream in network {
+    path = terrain.flow_path(stream.cells[0])
+    var own = stream.cells.size
+    if stream.flows_into is some(next) {
+      expect path[..own] == stream.cells and network[next].cells[0] == stream.cells[own - 1]
+      own -= 1
+    } else {
+      expect path == stream.cells
+    }
+
+    for cell in stream.cells[..own] { expect covered.add(cell) }
+    expect stream.area == 100.0 * F64(catchments[stream.cells[own - 1]].size)
+    expect network.count(other => other.flows_into == position) != 1
+  }
+
+  expect covered == Set.of(catchments.filter((_, cells) => cells.size >= min_cells).keys())
 }

@@ -90,3 +90,21 @@ fn steepest_descent(grid: Grid, levels: [F32], is_taken: [Bool], index: Int) -> 
 pub fn Flow.receiver(self, grid: Grid, index: Int) -> Int {
   grid.neighbor(index, @directions[index])
 }
+
+// Whether the neighbor in this direction drains into the cell.
+pub fn Flow.is_fed_from(self, grid: Grid, index: Int, way: Direction) -> Bool {
+  neighbor = grid.neighbor(index, way)
+  grid.is_on_map(neighbor) and @directions[neighbor] == way.opposite()
+}
+
+// How many cells drain through each cell, counting itself. It's 0 off the map.
+pub fn Flow.accumulate(self, grid: Grid) -> List<u32> {
+  var counts = List.filled(grid.size(), u32(0))
+  for index in reverse @order {
+    counts[index] += 1
+    receiver = @receiver(grid, index)
+    if grid.is_on_map(receiver) { counts[receiver] += counts[index] }
+  }
+
+  counts
+}

@@ -104,3 +104,18 @@ test "the extremes of a float don't upset the slopes" {
   grid = Grid.new(3, 1, 1.0, [low / 2.0, high, low], none)
   expect Flow.new(grid).directions[grid.index_of(Cell { column: 1, row: 0 })] == :east
 }
+
+test "each cell counts the drops that pass through it" (landscape: Landscape, seed: Int) {
+  grid = surveys.generated(landscape, seed, 14).grid()
+  flow = Flow.new(grid)
+  var drops = List.filled(grid.size(), u32(0))
+  for start in 0..grid.size() {
+    var index = start
+    while grid.is_on_map(index) {
+      drops[index] += 1
+      index = flow.receiver(grid, index)
+    }
+  }
+
+  expect flow.accumulate(grid) == drops
+}

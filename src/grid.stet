@@ -127,6 +127,8 @@ fn offset(way: Direction, stride: Int) -> Int { way.rows * stride + way.columns 
 // How many indexes there are, with the margin's.
 pub fn Grid.size(self) -> Size { @kinds.size }
 
+pub fn Grid.area_of(self, cell_count: Int) -> F64 { F64(cell_count) * (@cell_size * @cell_size) }
+
 pub fn Grid.contains(self, cell: Cell) -> Bool {
   0 <= cell.column < @columns and 0 <= cell.row < @rows
 }
