@@ -22,3 +22,5 @@
   west, north, and then diagonally in the same turn.
 - A cell on the border of the map drains off it only if it has no lower neighbor.
 - A pit that could spill at two places of the same height spills at the first, counting row by row.
+- The mark is about more land draining to a point. It doesn't warn that unsurveyed ground could hold
+  back a lake that rises to the point itself.

@@ -91,6 +91,12 @@ pub fn Flow.receiver(self, grid: Grid, index: Int) -> Int {
   grid.neighbor(index, @directions[index])
 }
 
+// Whether the cell has no lower neighbor on the map, once the pits are filled.
+pub fn Flow.is_flat(self, grid: Grid, index: Int) -> Bool {
+  receiver = @receiver(grid, index)
+  not grid.is_on_map(receiver) or @levels[receiver] == @levels[index]
+}
+
 // Whether the neighbor in this direction drains into the cell.
 pub fn Flow.is_fed_from(self, grid: Grid, index: Int, way: Direction) -> Bool {
   neighbor = grid.neighbor(index, way)

@@ -1,0 +1,125 @@
+import random
+import ./grid { Cell }
+import ./surveys { Landscape, Survey }
+
+fn doubts_at(picture: Str, column: Int, row: Int) -> Doubts {
+  grid = surveys.drawn(picture).grid()
+  find(grid, Flow.new(grid))[grid.index_of(Cell { column, row })]
+}
+
+test "a valley that's ringed by lower land is complete" {
+  picture = """
+    0000000
+    0999990
+    0976790
+    0975790
+    0993990
+    0000000
+    """
+  expect doubts_at(picture, 3, 3).coverage() == :complete
+  expect doubts_at(picture, 3, 5).reaches_edge
+}
+
+test "a gap puts the land below it in doubt, but not the land above" {
+  picture = """
+    0000000
+    0999990
+    0988890
+    0977790
+    096.690
+    0955590
+    0993990
+    0000000
+    """
+  expect doubts_at(picture, 3, 2).coverage() == :complete
+  expect doubts_at(picture, 3, 6).reaches_gap and not doubts_at(picture, 3, 6).reaches_edge
+}
+
+test "a hollow that's cut by the edge may spill over its lowest pass" {
+  picture = """
+    cc111cc
+    cz222zc
+    czz5zzc
+    0zz4zz0
+    0zz3zz0
+    0zz2zz0
+    0000000
+    """
+  expect doubts_at(picture, 3, 4) == Doubts { may_take_overflow: true }
+
+  // Here the water would escape along the edge first.
+  expect doubts_at(picture.replace("c", "1"), 3, 4).coverage() == :complete
+}
+
+test "each outlet of a flat that reaches the edge is in doubt" {
+  picture = """
+    0055500
+    0z555z0
+    0z555z0
+    0z555z0
+    0zz4zz0
+    0zz3zz0
+    0000000
+    """
+  expect doubts_at(picture, 3, 4) == Doubts { may_take_overflow: true }
+}
+
+// Adds `margin` cells of land all round, and surveys the gaps. The new elevations are drawn from
+// the old ones, and some are walls and chasms.
+fn extended(survey: Survey, margin: Int, seed: Int) -> Survey {
+  var rng = random.new(seed), elevations = List<F32>()
+  known = survey.elevations.filter(elevation => not elevation.is_nan())
+  wall_share = rng.float().sqrt()
+  for row in -margin..survey.rows + margin {
+    for column in -margin..survey.columns + margin {
+      is_inside = 0 <= row < survey.rows and 0 <= column < survey.columns
+      given = if is_inside { survey.elevations[row * survey.columns + column] } else { F32.nan() }
+      if not given.is_nan() {
+        elevations.push(given)
+      } else if rng.chance(wall_share) {
+        elevations.push(1000.0)
+      } else {
+        elevations.push(if rng.chance(0.5) { -1000.0 } else { rng.choice(known) else 0.0 })
+      }
+    }
+  }
+
+  Survey { columns: survey.columns + 2 * margin, rows: survey.rows + 2 * margin, elevations }
+}
+
+// This knows nothing of how the doubts are found. It leaves out only a point that a lake in the
+// larger survey rises to, since that point no longer has a catchment of its own.
+fn expect_complete_catchments_hold(landscape: Landscape, seed: Int) {
+  survey = surveys.generated(landscape, seed, 20)
+  grid = survey.grid()
+  flow = Flow.new(grid)
+  (counts, doubts) = (flow.accumulate(grid), find(grid, flow))
+
+  for attempt in 0..4 {
+    wider = extended(survey, 2, seed +% attempt).grid()
+    wider_flow = Flow.new(wider)
+    wider_counts = wider_flow.accumulate(wider)
+    for index in flow.order {
+      if doubts[index].coverage() != :complete { continue }
+
+      var below = Int(index)
+      while flow.levels[below] == flow.levels[index] { below = flow.receiver(grid, below) }
+      is_awash = wider_flow.levels[same_place(grid, wider, below)] >= flow.levels[index]
+      expect is_awash or wider_counts[same_place(grid, wider, index)] <= counts[index]
+    }
+  }
+}
+
+fn same_place(grid: Grid, wider: Grid, index: Int) -> Int {
+  cell = grid.cell_at(index)
+  margin = (wider.columns - grid.columns) / 2
+  wider.index_of(Cell { column: cell.column + margin, row: cell.row + margin })
+}
+
+test "more survey adds no land to a complete catchment" (landscape: Landscape, seed: Int) {
+  expect_complete_catchments_hold(landscape, seed)
+}
+
+test "a lake that rises exactly to a terrace leaves the catchments above it alone" {
+  expect_complete_catchments_hold(:terraces, 17179869183)
+}
