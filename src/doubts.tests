@@ -64,6 +64,19 @@ test "each outlet of a flat that reaches the edge is in doubt" {
   expect doubts_at(picture, 3, 4) == Doubts { may_take_overflow: true }
 }
 
+test "so is a far outlet of that flat, which only drains cells near to it" {
+  picture = """
+    0055500000000
+    0z555zzzzzzz0
+    0z555555555z0
+    0z555555555z0
+    0zz4zzzzzz4z0
+    0zz3zzzzzz3z0
+    0000000000000
+    """
+  expect doubts_at(picture, 10, 4) == Doubts { may_take_overflow: true }
+}
+
 // Adds `margin` cells of land all round, and surveys the gaps. The new elevations are drawn from
 // the old ones, and some are walls and chasms.
 fn extended(survey: Survey, margin: Int, seed: Int) -> Survey {
