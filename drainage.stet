@@ -2,6 +2,8 @@
 //
 // Lengths are in the unit of the cell size, and areas are in its square.
 
+import ./src/catchment { Catchment }
+import ./src/doubts { Doubts }
 import ./src/flood { Flow }
 import ./src/grid { Cell, Grid, GridError }
 import ./src/streams { Stream }
@@ -20,7 +22,7 @@ QueryError is Shown {
 }
 
 // An elevation grid whose drainage has been worked out. It never changes, so threads can share it.
-pub type Terrain { grid: Grid, flow: Flow, counts: List<u32> }
+pub type Terrain { grid: Grid, flow: Flow, counts: List<u32>, doubts: List<Doubts> }
 
 // Works out where the rain drains. The elevations go row by row from the top left, and `cell_size`
 // is the side of a square cell. An elevation is missing if it's NaN, or equal to `no_data`.
@@ -33,8 +35,7 @@ export fn Terrain.new(
 ) -> Terrain fails GridError {
   grid = Grid.new(columns, rows, cell_size, elevations, no_data)
   flow = Flow.new(grid)
-  counts = flow.accumulate(grid)
-  Terrain { grid, flow, counts }
+  Terrain { counts: flow.accumulate(grid), doubts: doubts.find(grid, flow), grid, flow }
 }
 
 // The elevations with each pit filled to where it spills. A missing elevation is NaN.
@@ -65,7 +66,13 @@ export fn Terrain.flow_path(self, start: Cell) -> List<Cell> fails QueryError {
 // through a cell.
 export fn Terrain.streams(self, min_area: F64) -> List<Stream> fails QueryError {
   if not (min_area >= 0.0) { fail :bad_min_area }
-  streams.network(@grid, @flow, @counts, min_area)
+  streams.network(@grid, @flow, @counts, @doubts, min_area)
+}
+
+// The catchment of exactly this cell, whether or not it's on a stream.
+export fn Terrain.catchment_at(self, outlet: Cell) -> Catchment fails QueryError {
+  index = @index_on_map(outlet)
+  Catchment.of(@grid, @flow, index, @doubts[index].coverage())
 }
 
 fn Terrain.index_on_map(self, cell: Cell) -> Int fails QueryError {

@@ -1,4 +1,5 @@
 import sim
+import ./src/outline { Corner }
 import ./src/surveys { Landscape, Survey }
 
 // Cells are 10 a side, so each has an area of 100.
@@ -82,8 +83,73 @@ test "streams join up, and cover each cell that drains enough" (landscape: Lands
 
     for cell in stream.cells[..own] { expect covered.add(cell) }
     expect stream.area == 100.0 * F64(catchments[stream.cells[own - 1]].size)
+    expect stream.coverage == terrain.catchment_at(stream.cells[own - 1]).coverage
     expect network.count(other => other.flows_into == position) != 1
   }
 
   expect covered == Set.of(catchments.filter((_, cells) => cells.size >= min_cells).keys())
+}
+
+test "a river keeps its catchment across a gap, and the gap's area is given" {
+  terrain = drawn("""
+    .99999999
+    876..3210
+    .99999999
+    """)
+  catchment = terrain.catchment_at(at(8, 1))
+  expect catchment.area == 2500.0 and catchment.gap_area == 200.0
+  expect catchment.coverage is :possibly_incomplete(Doubts { reaches_gap: true, .. })
+  expect terrain.catchment_at(at(0, 0)) fails :off_map(_)
+  expect terrain.catchment_at(at(9, 0)) fails :outside_grid(_)
+}
+
+// Counts the sides of a ring that lie to the east of the middle of a cell.
+fn crossings(ring: [Corner], cell: Cell) -> Int {
+  var count = 0
+  for i in 1..ring.size {
+    if ring[i].x > cell.column and (ring[i].y > cell.row) != (ring[i - 1].y > cell.row) {
+      count += 1
+    }
+  }
+
+  count
+}
+
+fn Survey.has_elevation(self, column: Int, row: Int) -> Bool {
+  0 <= column < @columns and 0 <= row < @rows and not @elevations[row * @columns + column].is_nan()
+}
+
+test "a catchment is exactly the land that drains to its cell" (landscape: Landscape, seed: Int) {
+  survey = surveys.generated(landscape, seed, 10)
+  terrain = terrain_of(survey)
+  for outlet, cells in plain_catchments(terrain, survey) {
+    catchment = terrain.catchment_at(outlet)
+    gap_count = cells.count(cell => not survey.has_elevation(cell.column, cell.row))
+    expect catchment.outlet == outlet and catchment.area == 100.0 * F64(cells.size)
+    expect catchment.gap_area == 100.0 * F64(gap_count)
+
+    rings = [catchment.boundary.outline] + catchment.boundary.holes
+    for row in 0..survey.rows {
+      for column in 0..survey.columns {
+        is_inside = rings.sum(ring => crossings(ring, at(column, row))) % 2 == 1
+        expect is_inside == cells.has(at(column, row))
+      }
+    }
+  }
+}
+
+test "a catchment that touches the unknown is marked" (landscape: Landscape, seed: Int) {
+  survey = surveys.generated(landscape, seed, 12)
+  terrain = terrain_of(survey)
+  for outlet, cells in plain_catchments(terrain, survey) {
+    touches_unknown = cells.any(cell => {
+      [-1, 0, 1].any(
+        x => [-1, 0, 1].any(y => not survey.has_elevation(cell.column + x, cell.row + y))
+      )
+    })
+
+    expect touches_unknown
+      == (terrain.catchment_at(outlet).coverage is :possibly_incomplete(why)
+        and (why.reaches_edge or why.reaches_gap))
+  }
 }

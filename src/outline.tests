@@ -7,7 +7,7 @@ fn cells_of(pairs: [(Int, Int)]) -> List<Cell> {
 fn ring_of(pairs: [(Int, Int)]) -> List<Corner> { pairs.map(((x, y)) => Corner { x, y }) }
 
 // How many times a ring goes clockwise round the middle of a cell.
-pub fn winding(ring: [Corner], cell: Cell) -> Int {
+fn winding(ring: [Corner], cell: Cell) -> Int {
   var turns = 0
   for i in 1..ring.size {
     (from, to) = (ring[i - 1], ring[i])

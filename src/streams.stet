@@ -1,5 +1,6 @@
 // Picks out the cells that carry a stream, and joins them into a network.
 
+import ./doubts { Coverage, Doubts }
 import ./flood { Flow }
 import ./grid { Cell, Direction, Grid }
 
@@ -11,6 +12,8 @@ pub data Stream {
   flows_into: Size?,
   // The area that drains to it, just above the junction or where it leaves the map.
   area: F64,
+  // Whether that area is known to end within the data.
+  coverage: Coverage,
 }
 
 pub fn is_stream(grid: Grid, counts: [u32], min_area: F64, index: Int) -> Bool {
@@ -18,7 +21,13 @@ pub fn is_stream(grid: Grid, counts: [u32], min_area: F64, index: Int) -> Bool {
 }
 
 // The streams, in the order of their first cells, row by row.
-pub fn network(grid: Grid, flow: Flow, counts: [u32], min_area: F64) -> List<Stream> {
+pub fn network(
+  grid: Grid,
+  flow: Flow,
+  counts: [u32],
+  doubts: [Doubts],
+  min_area: F64,
+) -> List<Stream> {
   // A stretch starts at a source, which no stream feeds, or at a junction, which several do.
   var starts = Map<Int, Size>()
   for index in 0..grid.size() {
@@ -31,24 +40,15 @@ pub fn network(grid: Grid, flow: Flow, counts: [u32], min_area: F64) -> List<Str
     if feeders != 1 { starts.put(index, starts.size) }
   }
 
-  starts.map((start, _) => stretch_from(grid, flow, counts, starts, start))
-}
-
-fn stretch_from(
-  grid: Grid,
-  flow: Flow,
-  counts: [u32],
-  starts: Map<Int, Size>,
-  start: Int,
-) -> Stream {
-  var cells: List<Cell> = [grid.cell_at(start)], index = start
-  loop {
-    next = flow.receiver(grid, index)
-    if grid.is_on_map(next) { cells.push(grid.cell_at(next)) }
-    if starts.has(next) or not grid.is_on_map(next) {
-      return Stream { cells, flows_into: starts.get(next), area: grid.area_of(counts[index]) }
+  starts.map((start, _) => {
+    var cells: List<Cell> = [grid.cell_at(start)], last = start, next = flow.receiver(grid, start)
+    while grid.is_on_map(next) {
+      cells.push(grid.cell_at(next))
+      if starts.has(next) { break }
+      (last, next) = (next, flow.receiver(grid, next))
     }
 
-    index = next
-  }
+    area = grid.area_of(counts[last])
+    Stream { cells, flows_into: starts.get(next), area, coverage: doubts[last].coverage() }
+  })
 }
