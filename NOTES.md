@@ -24,3 +24,5 @@
 - A pit that could spill at two places of the same height spills at the first, counting row by row.
 - The mark is about more land draining to a point. It doesn't warn that unsurveyed ground could hold
   back a lake that rises to the point itself.
+- A point may be snapped from a cell with no data, but not from outside the grid. Of stream cells that
+  are equally near and drain the same area, it takes the first, counting row by row.

@@ -6,10 +6,16 @@ import ./src/catchment { Catchment }
 import ./src/doubts { Doubts }
 import ./src/flood { Flow }
 import ./src/grid { Cell, Grid, GridError }
+import ./src/snap { Snap }
 import ./src/streams { Stream }
 
 // Why a question about a terrain was refused.
-pub type QueryError = outside_grid(Cell) | off_map(Cell) | bad_min_area
+pub type QueryError =
+  | outside_grid(Cell)
+  | off_map(Cell)
+  | bad_min_area
+  | bad_radius
+  | no_stream_nearby
 
 QueryError is Shown {
   fn text(self) -> Text {
@@ -17,6 +23,8 @@ QueryError is Shown {
       :outside_grid(cell) => "column {cell.column}, row {cell.row} is outside the grid"
       :off_map(cell) => "column {cell.column}, row {cell.row} is beyond the surveyed land"
       :bad_min_area => "the area at which a stream begins must be zero or more"
+      :bad_radius => "the radius to snap within must be zero or more"
+      :no_stream_nearby => "there's no stream within that radius of the point"
     }
   }
 }
@@ -73,6 +81,17 @@ export fn Terrain.streams(self, min_area: F64) -> List<Stream> fails QueryError 
 export fn Terrain.catchment_at(self, outlet: Cell) -> Catchment fails QueryError {
   index = @index_on_map(outlet)
   Catchment.of(@grid, @flow, index, @doubts[index].coverage())
+}
+
+// Moves a point to the nearest cell of `streams(min_area)` that's within `radius`, and returns that
+// move and the catchment there. Of cells that are equally near, it takes the one that drains least.
+export fn Terrain.catchment_near(self, point: Cell, min_area: F64, radius: F64) -> (Snap, Catchment)
+    fails QueryError {
+  if not @grid.contains(point) { fail :outside_grid(point) }
+  if not (min_area >= 0.0) { fail :bad_min_area }
+  if not (radius >= 0.0) { fail :bad_radius }
+  moved = snap.to_stream(@grid, @counts, min_area, point, radius) else fail :no_stream_nearby
+  (moved, @catchment_at(moved.to))
 }
 
 fn Terrain.index_on_map(self, cell: Cell) -> Int fails QueryError {

@@ -153,3 +153,68 @@ test "a catchment that touches the unknown is marked" (landscape: Landscape, see
         and (why.reaches_edge or why.reaches_gap))
   }
 }
+
+// The creek is in column 1, and the river in column 5.
+const creek_and_river = """
+  nmnmlklmnopq
+  mlmlkjklmnop
+  lklkjijklmno
+  kjkjihijklmn
+  jijihghijklm
+  """
+
+test "a point beside a creek snaps to it, and not to the river" {
+  terrain = drawn(creek_and_river)
+  expect terrain.catchment_at(at(5, 3)).area == 1600.0
+  expect terrain.catchment_at(at(1, 3)).area == 700.0
+
+  (moved, catchment) = terrain.catchment_near(at(2, 3), 400.0, each(10.0, 50.0, F64.infinity()))
+  expect moved == Snap { from: at(2, 3), to: at(1, 3), distance: 10.0 }
+  expect catchment == terrain.catchment_at(at(1, 3))
+}
+
+test "a point halfway between a river and a creek snaps to the creek" {
+  terrain = drawn("""
+    987z3
+    876z2
+    765z1
+    """)
+  expect terrain.catchment_at(at(2, 2)).area > terrain.catchment_at(at(4, 2)).area
+  expect terrain.catchment_near(at(3, 2), 300.0, 10.0).0.to == at(4, 2)
+}
+
+test "a point on a stream stays where it is" {
+  (moved, _) = drawn(creek_and_river).catchment_near(at(5, 3), 400.0, each(0.0, 100.0))
+  expect moved == Snap { from: at(5, 3), to: at(5, 3), distance: 0.0 }
+}
+
+test "a point that can't be snapped is refused" {
+  terrain = drawn(creek_and_river)
+  expect terrain.catchment_near(at(2, 3), 400.0, 9.9) fails :no_stream_nearby
+  expect terrain.catchment_near(at(2, 3), 400.0, each(-1.0, F64.nan())) fails :bad_radius
+  expect terrain.catchment_near(at(2, 3), each(-1.0, F64.nan()), 10.0) fails :bad_min_area
+  expect terrain.catchment_near(at(Int.min_value(), 3), 400.0, 10.0) fails :outside_grid(_)
+}
+
+test "a point snaps to the nearest of the listed streams" (landscape: Landscape, seed: Int) {
+  survey = surveys.generated(landscape, seed, 14)
+  terrain = terrain_of(survey)
+  point = at(Sim.below(survey.columns), Sim.below(survey.rows))
+  (min_area, radius) = (100.0 * F64(Sim.below(20)), F64(Sim.below(60)))
+
+  var choices = List<(Snap, F64)>()
+  for to in terrain.streams(min_area).flat_map(stream => stream.cells) {
+    distance = 10.0 * F64((to.column - point.column).pow(2) + (to.row - point.row).pow(2)).sqrt()
+    if distance <= radius {
+      choices.push((Snap { from: point, to, distance }, terrain.catchment_at(to).area))
+    }
+  }
+
+  if choices.min_by(((move, area)) => (move.distance, area, move.to.row, move.to.column))
+      is some(best) {
+    expect terrain.catchment_near(point, min_area, radius)
+      == (best.0, terrain.catchment_at(best.0.to))
+  } else {
+    expect terrain.catchment_near(point, min_area, radius) fails :no_stream_nearby
+  }
+}

@@ -1,0 +1,48 @@
+// Moves a point onto the nearest stream.
+
+import ./grid { Cell, Grid }
+import ./streams { is_stream }
+
+// Where a point was moved. If it was already on a stream, the cells are the same.
+pub data Snap {
+  from: Cell,
+  to: Cell,
+  // Between the middles of the two cells.
+  distance: F64,
+}
+
+// Returns none if there's no stream within `radius`.
+pub fn to_stream(grid: Grid, counts: [u32], min_area: F64, point: Cell, radius: F64) -> Snap? {
+  require grid.contains(point), radius >= 0.0
+
+  // The search need not go past the grid, however large the radius is.
+  reach = (radius / grid.cell_size).ceil().to_int_clamped(0, grid.columns + grid.rows)
+  to = try nearest_stream(grid, counts, min_area, point, reach)
+  distance = F64(squared_distance(point, to)).sqrt() * grid.cell_size
+  if distance <= radius { Snap { from: point, to, distance } } else { none }
+}
+
+// The nearest stream cell that's at most `reach` columns and rows away. Size only settles a tie,
+// and then the smaller stream wins, so a river never draws a point away from a creek.
+fn nearest_stream(grid: Grid, counts: [u32], min_area: F64, point: Cell, reach: Int) -> Cell? {
+  var best: Cell? = none, best_distance = 0, best_count: u32 = 0
+  for row in max(point.row - reach, 0)..min(point.row + reach + 1, grid.rows) {
+    for column in max(point.column - reach, 0)..min(point.column + reach + 1, grid.columns) {
+      cell = Cell { column, row }
+      index = grid.index_of(cell)
+      if not is_stream(grid, counts, min_area, index) { continue }
+
+      distance = squared_distance(point, cell)
+      if best is none or (distance, counts[index]) < (best_distance, best_count) {
+        (best, best_distance, best_count) = (cell, distance, counts[index])
+      }
+    }
+  }
+
+  best
+}
+
+fn squared_distance(a: Cell, b: Cell) -> Int {
+  (across, down) = (a.column - b.column, a.row - b.row)
+  across * across + down * down
+}
