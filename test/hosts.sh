@@ -4,3 +4,6 @@ set -eu
 
 stet build --lib rust drainage.stet -o dist/rust
 cargo test --offline --quiet --manifest-path hosts/rust/Cargo.toml
+
+cargo run --offline --quiet --manifest-path hosts/rust/Cargo.toml -- valley 100 140 dist/map.bmp |
+  grep 'The point moved'

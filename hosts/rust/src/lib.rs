@@ -32,7 +32,7 @@ impl Land {
             let from_river = (x - 0.5 - 0.08 * (9.0 * y).sin()).abs();
             let height = 220.0 * from_river + 120.0 * (1.0 - y) + 70.0 * hills(x, y);
             if (0.4..0.62).contains(&y) {
-                height.max(88.0)
+                height.max(104.0)
             } else {
                 height
             }

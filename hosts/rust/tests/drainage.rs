@@ -1,5 +1,6 @@
 use mapper::{cell, Land};
-use stet_drainage::{stet, GridError, Terrain};
+use std::thread;
+use stet_drainage::{stet, Coverage, GridError, QueryError, Terrain};
 
 #[test]
 fn water_from_every_cell_reaches_the_edge() {
@@ -34,4 +35,65 @@ fn a_bad_grid_is_refused_with_its_reason() {
         Terrain::new(1, 1, f64::NAN, &[0.0], None),
         Err(stet::Error::Failed(GridError::BadCellSize))
     ));
+}
+
+/// A river runs south down column 30, and a creek down column 36 in a notch in the river's bank.
+fn river_and_creek() -> Terrain {
+    let bank = |x: f64| 5.0 * (x - 30.0).abs().min((x - 36.0).abs() + 2.0);
+    let land = Land::from_fn(41, |x, y| bank(x) - 0.1 * y);
+    land.terrain().unwrap()
+}
+
+#[test]
+fn a_point_beside_a_creek_snaps_to_it_and_not_to_the_river() {
+    let terrain = river_and_creek();
+    let (snap, creek) = terrain
+        .catchment_near(&cell(34, 20), 5_000.0, 100.0)
+        .unwrap();
+    assert_eq!(
+        (snap.from, snap.to, snap.distance),
+        (cell(34, 20), cell(36, 20), 20.0)
+    );
+    assert_eq!(creek.outlet, cell(36, 20));
+    assert!(terrain.catchment_at(&cell(30, 20)).unwrap().area > 4.0 * creek.area);
+    assert!(matches!(creek.coverage, Coverage::PossiblyIncomplete(why) if why.reaches_edge));
+}
+
+#[test]
+fn a_refused_question_leaves_the_handle_usable() {
+    let terrain = river_and_creek();
+    assert!(matches!(
+        terrain.catchment_near(&cell(10, 20), 5_000.0, 100.0),
+        Err(stet::Error::Failed(QueryError::NoStreamNearby))
+    ));
+    assert_eq!(terrain.streams(5_000.0).unwrap().len(), 2);
+}
+
+#[test]
+fn the_middle_of_a_plateau_drains_within_the_survey() {
+    let terrain = Land::plateau(240).terrain().unwrap();
+    let path = terrain.flow_path(&cell(120, 120)).unwrap();
+    let catchment = terrain.catchment_at(&path[20]).unwrap();
+    assert_eq!(catchment.coverage, Coverage::Complete);
+    assert!(catchment.area >= 2_100.0);
+}
+
+#[test]
+fn threads_can_share_a_terrain() {
+    let terrain = Land::valley(120).terrain().unwrap();
+    let ask = || -> Vec<_> {
+        (0..120)
+            .map(|row| {
+                terrain
+                    .catchment_near(&cell(60, row), 15_000.0, 1e3)
+                    .unwrap()
+            })
+            .collect()
+    };
+    let alone = ask();
+    thread::scope(|scope| {
+        for _ in 0..4 {
+            scope.spawn(|| assert_eq!(ask(), alone));
+        }
+    });
 }

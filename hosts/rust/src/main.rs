@@ -1,0 +1,64 @@
+//! Makes up some land, reports the catchment of a point on it, and draws a map.
+
+mod picture;
+
+use mapper::{cell, Land};
+use picture::Picture;
+use std::{env, error::Error, fs, process::ExitCode};
+use stet_drainage::{Cell, Coverage};
+
+const USAGE: &str = "usage: mapper valley|plateau COLUMN ROW MAP.bmp";
+const SIDE: usize = 240;
+const HECTARE: f64 = 10_000.0;
+const STREAM_AREA: f64 = 1.5 * HECTARE;
+const SNAP_RADIUS: f64 = 100.0;
+
+fn main() -> ExitCode {
+    match run(&env::args().skip(1).collect::<Vec<_>>()) {
+        Ok(()) => ExitCode::SUCCESS,
+        Err(error) => {
+            eprintln!("{error}");
+            ExitCode::FAILURE
+        }
+    }
+}
+
+fn run(args: &[String]) -> Result<(), Box<dyn Error>> {
+    let [name, column, row, path] = args else {
+        return Err(USAGE.into());
+    };
+    let land = match name.as_str() {
+        "valley" => Land::valley(SIDE),
+        "plateau" => Land::plateau(SIDE),
+        _ => return Err(USAGE.into()),
+    };
+    let point = cell(column.parse()?, row.parse()?);
+
+    let terrain = land.terrain()?;
+    let (snap, catchment) = terrain.catchment_near(&point, STREAM_AREA, SNAP_RADIUS)?;
+    println!(
+        "The point moved {:.0} m, to column {}, row {}.",
+        snap.distance, snap.to.column, snap.to.row
+    );
+    println!("{:.2} ha drains to it.", catchment.area / HECTARE);
+    match &catchment.coverage {
+        Coverage::Complete => println!("The catchment ends within the survey."),
+        Coverage::PossiblyIncomplete(why) => println!("The catchment may be incomplete: {why:?}"),
+    }
+
+    let mut picture = Picture::of(&land);
+    let middle = |cell: &Cell| (cell.column as f64 + 0.5, cell.row as f64 + 0.5);
+    for stream in terrain.streams(STREAM_AREA)? {
+        let color = match stream.coverage {
+            Coverage::Complete => [0, 60, 230],
+            Coverage::PossiblyIncomplete(_) => [190, 0, 190],
+        };
+        picture.line(&stream.cells.iter().map(middle).collect::<Vec<_>>(), color);
+    }
+    let boundary = &catchment.boundary;
+    for ring in boundary.holes.iter().chain([&boundary.outline]) {
+        let corners: Vec<_> = ring.iter().map(|at| (at.x as f64, at.y as f64)).collect();
+        picture.line(&corners, [220, 0, 0]);
+    }
+    Ok(fs::write(path, picture.to_bmp())?)
+}
