@@ -5,7 +5,7 @@
 import ./src/catchment { Catchment }
 import ./src/doubts { Doubts }
 import ./src/flood { Flow }
-import ./src/grid { Cell, Grid, GridError }
+import ./src/grid { Cell, Grid, GridError, is_land }
 import ./src/snap { Snap }
 import ./src/streams { Stream }
 
@@ -31,6 +31,7 @@ QueryError is Shown {
 
 // An elevation grid whose drainage has been worked out. It never changes, so threads can share it.
 pub type Terrain { grid: Grid, flow: Flow, counts: List<u32>, doubts: List<Doubts> }
+  claim @flow.drains(@grid)
 
 // Works out where the rain drains. The elevations go row by row from the top left, and `cell_size`
 // is the side of a square cell. An elevation is missing if it's NaN, or equal to `no_data`.
@@ -61,8 +62,18 @@ export fn Terrain.filled_elevations(self) -> List<F32> {
 
 // The cells that water passes through, from `start` to the one where it leaves the map.
 export fn Terrain.flow_path(self, start: Cell) -> List<Cell> fails QueryError {
+  // Only a step off the map ends the loop, so water from every cell on the map gets there.
+  claim terminates
+  claim never panics
+  claim succeeds == (@grid.contains(start) and is_land(@grid, @grid.index_of(start)))
+
   var index = @index_on_map(start), path = List<Cell>()
   while @grid.is_on_map(index) {
+    invariant 0 <= index < @grid.kinds.size
+    invariant path.size + (if is_land(@grid, index) { @flow.ranks[index] + 1 } else { 0 })
+      <= @flow.order.size
+    decreases @flow.order.size - path.size
+
     path.push(@grid.cell_at(index))
     index = @flow.receiver(@grid, index)
   }

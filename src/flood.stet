@@ -4,7 +4,9 @@
 // reached. A cell only drains into one that was taken before it, or off the map, so water can't go
 // round in a circle.
 
-import ./grid { Direction, Grid }
+part proofs/flood
+
+import ./grid { Direction, Grid, is_land, step }
 
 pub type Flow {
   // The height of the ground once the pits are filled.
@@ -13,6 +15,29 @@ pub type Flow {
   // The index of each cell on the map. Levels never fall along this list, and a cell comes after
   // the one that it drains into.
   pub readonly order: List<u32>,
+  // Where each cell on the map stands in `order`.
+  pub readonly ranks: ProofOnly<List<Int>>,
+}
+
+// Every cell on the map is in `order` once, and drains off the map or into an earlier one.
+pub spec fn Flow.drains(self, grid: Grid) -> Bool {
+  @is_listed(grid) and every i in 0..grid.kinds.size {
+    if is_land(grid, i) { @is_drained(grid, i) }
+  }
+}
+
+pub spec fn Flow.is_listed(self, grid: Grid) -> Bool {
+  @directions.size == grid.kinds.size
+    and @ranks.size == grid.kinds.size
+    and every k in 0..@order.size { is_land(grid, @order[k]) and @ranks[@order[k]] == k }
+}
+
+pub spec fn Flow.is_drained(self, grid: Grid, i: Int) -> Bool {
+  next = step(grid, i, @directions[i])
+  0 <= @ranks[i] < @order.size
+    and @order[@ranks[i]] == i
+    and 0 <= next < grid.kinds.size
+    and (not is_land(grid, next) or @ranks[next] < @ranks[i])
 }
 
 // A cell that the flood has reached. `distance` is how far its water has to go over level ground.
@@ -27,55 +52,133 @@ fn is_before(a: Candidate, b: Candidate) -> Bool {
   a.index < b.index
 }
 
+// A cell is reached once it's next to the flood, and taken once its direction is final.
+type Stage = unreached | reached | taken
+
+type Flood {
+  flow: Flow,
+  stages: List<Stage>,
+  // The shortest distance that each reached cell has been offered.
+  distances: List<F32>,
+  candidates: Heap<Candidate>,
+}
+
 pub fn Flow.new(grid: Grid) -> Flow {
-  var levels = copy grid.ground, directions = List.filled(grid.size(), Direction.east)
-  var distances = List.filled(grid.size(), F32.infinity())
-  var is_taken = List.filled(grid.size(), false)
-  var order = List<u32>(), candidates = Heap<Candidate>()
+  claim result.drains(grid)
+  claim terminates
+
+  var flood = Flood.from_border(grid)
+  while flood.candidates.pop(is_before) is some(candidate) {
+    invariant flood.is_sound(grid) and flood.has_border(grid) and flood.has_spread(grid)
+    invariant flood.is_queued()
+    decreases (flood.stages.count(stage => stage != :taken), flood.candidates.size)
+
+    // A cell is queued again if a shorter way to it turns up.
+    if flood.stages[candidate.index] == :taken { continue }
+    flood.take_cell(grid, candidate.index)
+    flood.spread_from(grid, candidate.index)
+  }
+
+  proof reaches_everywhere(flood, grid, grid.kinds.size)
+  flood.flow
+}
+
+fn Flood.from_border(grid: Grid) -> Flood {
+  claim result.is_sound(grid) and result.has_border(grid) and result.has_spread(grid)
+  claim result.is_queued()
+
+  directions = List.filled(grid.size(), Direction.east)
+  var flood = Flood {
+    flow: Flow {
+      levels: grid.ground,
+      directions,
+      order: [],
+      ranks: proof_only(List.filled(grid.size(), 0)),
+    },
+    stages: List.filled(grid.size(), Stage.unreached),
+    distances: List.filled(grid.size(), F32(0.0)),
+    candidates: Heap(),
+  }
 
   for index in 0..grid.size() {
+    invariant flood.is_sound(grid) and flood.is_queued()
+    invariant every i in 0..grid.kinds.size { flood.stages[i] != :taken }
+    invariant every i in 0..index {
+      if is_land(grid, i) and not is_land(grid, i - 1) { flood.stages[i] != :unreached }
+    }
+
     if grid.is_on_map(index) and grid.way_off(index) is some(way) {
-      directions[index] = way
-      distances[index] = 0.0
-      candidates.push(
-        Candidate { ground: levels[index], distance: 0.0, index: u32(index) },
-        is_before,
-      )
+      flood.reach(grid, index, way, 0.0)
     }
   }
 
-  while candidates.pop(is_before) is some(candidate) {
-    index = Int(candidate.index)
-    if is_taken[index] { continue }  // It was reached again by a shorter way.
+  flood
+}
 
-    if steepest_descent(grid, levels, is_taken, index) is some(way) { directions[index] = way }
-    is_taken[index] = true
-    order.push(candidate.index)
+// Queues a cell, to drain by `way` unless a better one turns up.
+fn Flood.reach(edit self, grid: Grid, index: Int, way: Direction, distance: F32) {
+  proved require @is_sound(grid) and is_land(grid, index) and @stages[index] != :taken
+  proved require @is_way_out(grid, step(grid, index, way))
+  claim @is_sound(grid)
+  claim if (old self).is_queued() { @is_queued() }
+  claim @stages[index] == :reached
+  claim every i in 0..@stages.size { i == index or @stages[i] == (old @stages)[i] }
 
-    for way in Direction.all {
-      neighbor = grid.neighbor(index, way)
-      if is_taken[neighbor] or not grid.is_on_map(neighbor) { continue }
+  @stages[index] = :reached
+  @flow.directions[index] = way
+  @distances[index] = distance
+  @candidates.push(Candidate { ground: grid.ground[index], distance, index: u32(index) }, is_before)
+}
 
-      ground = grid.ground[neighbor]
-      distance: F32 = if ground > levels[index] { 0.0 } else { candidate.distance + way.length }
-      if distance < distances[neighbor] {
-        levels[neighbor] = max(ground, levels[index])
-        directions[neighbor] = way.opposite()
-        distances[neighbor] = distance
-        candidates.push(Candidate { ground, distance, index: u32(neighbor) }, is_before)
-      }
+fn Flood.take_cell(edit self, grid: Grid, index: u32) {
+  proved require @is_sound(grid) and is_land(grid, index) and @stages[index] == :reached
+  claim @is_sound(grid)
+  claim identical(@candidates, old @candidates)
+  claim @stages[index] == :taken
+  claim every i in 0..@stages.size { i == index or @stages[i] == (old @stages)[i] }
+
+  if @steepest_descent(grid, index) is some(way) { @flow.directions[index] = way }
+  @stages[index] = :taken
+  @flow.ranks = proof_only(replaced(@flow.ranks, index, @flow.order.size))
+  @flow.order.push(index)
+}
+
+// Offers a cell that has just been taken to each of its neighbors, as a way out.
+fn Flood.spread_from(edit self, grid: Grid, index: Int) {
+  proved require @is_sound(grid) and is_land(grid, index) and @stages[index] == :taken
+  proved require @is_queued()
+  claim @is_sound(grid) and @is_queued()
+  claim @has_only_reached(old self)
+  claim if is_land(grid, index + 1) { @stages[index + 1] != :unreached }
+
+  level = @flow.levels[index]
+  for at, way in Direction.all {
+    invariant @is_sound(grid) and @is_queued() and @has_only_reached(old self)
+    invariant if at > 0 and is_land(grid, index + 1) { @stages[index + 1] != :unreached }
+
+    neighbor = grid.neighbor(index, way)
+    if @stages[neighbor] == :taken or not grid.is_on_map(neighbor) { continue }
+
+    ground = grid.ground[neighbor]
+    distance: F32 = if ground > level { 0.0 } else { @distances[index] + way.length }
+    if @stages[neighbor] == :unreached or distance < @distances[neighbor] {
+      @reach(grid, neighbor, way.opposite(), distance)
+      @flow.levels[neighbor] = max(ground, level)
     }
   }
-
-  Flow { levels, directions, order }
 }
 
 // The steepest way down to a lower level, if there is one. Every such neighbor is already taken.
-fn steepest_descent(grid: Grid, levels: [F32], is_taken: [Bool], index: Int) -> Direction? {
+fn Flood.steepest_descent(self, grid: Grid, index: Int) -> Direction? {
+  claim if result is some(way) { @is_taken(step(grid, index, way)) }
+
+  levels = @flow.levels[..]
   var best: Direction? = none, best_slope = 0.0
   for way in Direction.all {
+    invariant if best is some(found) { @is_taken(step(grid, index, found)) }
+
     neighbor = grid.neighbor(index, way)
-    if not is_taken[neighbor] or levels[neighbor] >= levels[index] { continue }
+    if @stages[neighbor] != :taken or levels[neighbor] >= levels[index] { continue }
 
     // Water runs down the real ground, so how full a pit is doesn't change what drains into it.
     height = if grid.kinds[neighbor] == :gap { levels[neighbor] } else { grid.ground[neighbor] }

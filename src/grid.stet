@@ -63,6 +63,7 @@ pub type Grid {
   // A cell with no elevation is bottomless, so that the flood fills a gap as it would a pit.
   pub readonly ground: List<F32>,
 }
+  claim @kinds.size == (@columns + 2) * (@rows + 2) and @kinds.size <= max_indexes
 
 // Indexes and counts of cells are kept in 32 bits, which halves the memory that they take.
 const max_indexes = (1 << 32) - 1
@@ -149,9 +150,24 @@ pub fn Grid.is_on_map(self, index: Int) -> Bool { @kinds[index] != :off_map }
 
 // The first direction in which a single step leaves the map, if there is one.
 pub fn Grid.way_off(self, index: Int) -> Direction? {
+  claim if result is some(way) {
+    0 <= step(self, index, way) < @kinds.size and not is_land(self, step(self, index, way))
+  }
+
+  claim if result is none { is_land(self, index - 1) }
+
   for way in Direction.all {
     if not @is_on_map(@neighbor(index, way)) { return way }
   }
 
   none
+}
+
+// These are `is_on_map` and `neighbor` for claims, where any index is allowed.
+pub spec fn is_land(grid: Grid, index: Int) -> Bool {
+  0 <= index < grid.kinds.size and grid.kinds[index] != :off_map
+}
+
+pub spec fn step(grid: Grid, index: Int, way: Direction) -> Int {
+  index + way.rows * (grid.columns + 2) + way.columns
 }
