@@ -3,7 +3,7 @@
 // Lengths are in the unit of the cell size, and areas are in its square.
 
 import ./src/catchment { Catchment }
-import ./src/doubts { Doubts }
+import ./src/doubts { Doubts, are_thorough, touches_unknown }
 import ./src/flood { Flow }
 import ./src/grid { Cell, Grid, GridError, is_land }
 import ./src/snap { Snap }
@@ -31,7 +31,7 @@ QueryError is Shown {
 
 // An elevation grid whose drainage has been worked out. It never changes, so threads can share it.
 pub type Terrain { grid: Grid, flow: Flow, counts: List<u32>, doubts: List<Doubts> }
-  claim @flow.drains(@grid)
+  claim @flow.drains(@grid) and are_thorough(@doubts, @grid, @flow)
 
 // Works out where the rain drains. The elevations go row by row from the top left, and `cell_size`
 // is the side of a square cell. An elevation is missing if it's NaN, or equal to `no_data`.
@@ -90,7 +90,18 @@ export fn Terrain.streams(self, min_area: F64) -> List<Stream> fails QueryError 
 
 // The catchment of exactly this cell, whether or not it's on a stream.
 export fn Terrain.catchment_at(self, outlet: Cell) -> Catchment fails QueryError {
+  claim succeeds == (@grid.contains(outlet) and is_land(@grid, @grid.index_of(outlet)))
+  claim if succeeds and result.coverage == :complete { @is_enclosed(@grid.index_of(outlet)) }
+
   index = @index_on_map(outlet)
+  prove every start: Int, steps: Int {
+    if touches_unknown(@grid, start) and @flow.after(@grid, start, steps) == index {
+      doubts.has_any(@doubts[index])
+    }
+  } by {
+    doubts.reach_downstream(@doubts, @grid, @flow, start, steps)
+  }
+
   Catchment.of(@grid, @flow, index, @doubts[index].coverage())
 }
 
@@ -98,6 +109,9 @@ export fn Terrain.catchment_at(self, outlet: Cell) -> Catchment fails QueryError
 // move and the catchment there. Of cells that are equally near, it takes the one that drains least.
 export fn Terrain.catchment_near(self, point: Cell, min_area: F64, radius: F64) -> (Snap, Catchment)
     fails QueryError {
+  claim if succeeds { result.0.from == point and @grid.contains(result.0.to) }
+  claim if succeeds and result.1.coverage == :complete { @is_enclosed(@grid.index_of(result.0.to)) }
+
   if not @grid.contains(point) { fail :outside_grid(point) }
   if not (min_area >= 0.0) { fail :bad_min_area }
   if not (radius >= 0.0) { fail :bad_radius }
@@ -110,4 +124,11 @@ fn Terrain.index_on_map(self, cell: Cell) -> Int fails QueryError {
   index = @grid.index_of(cell)
   if not @grid.is_on_map(index) { fail :off_map(cell) }
   index
+}
+
+// No water comes to this cell from one that touches the edge or a gap.
+spec fn Terrain.is_enclosed(self, outlet: Int) -> Bool {
+  every start: Int, steps: Int {
+    if @flow.after(@grid, start, steps) == outlet { not touches_unknown(@grid, start) }
+  }
 }

@@ -6,7 +6,7 @@
 
 import graph { UnionFind }
 import ./flood { Flow }
-import ./grid { Direction, Grid }
+import ./grid { Direction, Grid, is_land, step }
 
 // The reasons why more land may drain to a point than the grid shows. Several can hold at once.
 pub data Doubts {
@@ -22,11 +22,48 @@ pub data Doubts {
 pub type Coverage = complete | possibly_incomplete(Doubts)
 
 pub fn Doubts.coverage(self) -> Coverage {
+  claim (result != :complete) == has_any(self)
+
   if self == Doubts {} { :complete } else { :possibly_incomplete(self) }
+}
+
+pub spec fn has_any(doubts: Doubts) -> Bool {
+  doubts.reaches_edge or doubts.reaches_gap or doubts.may_take_overflow
+}
+
+// Whether a cell or one of its eight neighbors has no elevation.
+pub spec fn touches_unknown(grid: Grid, index: Int) -> Bool {
+  not is_surveyed(grid, index)
+    or any way: Direction { not is_surveyed(grid, step(grid, index, way)) }
+}
+
+spec fn is_surveyed(grid: Grid, index: Int) -> Bool {
+  0 <= index < grid.kinds.size and grid.kinds[index] == :surveyed
+}
+
+// Each cell that touches the unknown is in doubt, and so is each that a cell in doubt drains into.
+pub spec fn are_thorough(doubts: [Doubts], grid: Grid, flow: Flow) -> Bool {
+  marks_border(doubts, grid) and every i in 0..doubts.size {
+    if is_land(grid, i) { is_carried(doubts, grid, flow, i) }
+  }
+}
+
+spec fn marks_border(doubts: [Doubts], grid: Grid) -> Bool {
+  doubts.size == grid.kinds.size and every i in 0..doubts.size {
+    if is_land(grid, i) and touches_unknown(grid, i) { has_any(doubts[i]) }
+  }
+}
+
+spec fn is_carried(doubts: [Doubts], grid: Grid, flow: Flow, index: Int) -> Bool {
+  next = step(grid, index, flow.directions[index])
+  if is_land(grid, next) and has_any(doubts[index]) { has_any(doubts[next]) }
 }
 
 // The doubts about the catchment of each index.
 pub fn find(grid: Grid, flow: Flow) -> List<Doubts> {
+  proved require flow.drains(grid)
+  claim are_thorough(result, grid, flow)
+
   var doubts = List.filled_by(grid.size(), index => own_doubts(grid, index))
   mark_passes(grid, flow, edit doubts)
   spread_over_flats(grid, flow, edit doubts)
@@ -35,6 +72,8 @@ pub fn find(grid: Grid, flow: Flow) -> List<Doubts> {
 }
 
 fn own_doubts(grid: Grid, index: Int) -> Doubts {
+  claim if is_land(grid, index) and touches_unknown(grid, index) { has_any(result) }
+
   if not grid.is_on_map(index) { return Doubts {} }
   Doubts {
     reaches_edge: grid.way_off(index) is not none,
@@ -64,6 +103,9 @@ fn label_basins(grid: Grid, flow: Flow) -> List<u32> {
 // time, and joins the basins that meet. A pass counts only if its two sides weren't joined at a
 // lower level, since the water would have escaped there first.
 fn mark_passes(grid: Grid, flow: Flow, edit doubts: [Doubts]) {
+  proved require marks_border(doubts, grid)
+  claim marks_border(doubts, grid)
+
   basins = label_basins(grid, flow)
   var lakes = UnionFind.new(), meetings = List<(u32, u32)>(), level = -F32.infinity()
   for index in flow.order {
@@ -92,6 +134,9 @@ fn mark_passes(grid: Grid, flow: Flow, edit doubts: [Doubts]) {
 // Water that arrives on a flat from beyond the data could cross it in any direction, so the whole
 // flat is in doubt, and so is each of its outlets.
 fn spread_over_flats(grid: Grid, flow: Flow, edit doubts: [Doubts]) {
+  proved require marks_border(doubts, grid)
+  claim marks_border(doubts, grid)
+
   var pending = List<Int>()
   for index, doubt in doubts {
     if doubt != Doubts {} { pending.push(index) }
@@ -111,7 +156,15 @@ fn spread_over_flats(grid: Grid, flow: Flow, edit doubts: [Doubts]) {
 }
 
 fn carry_downstream(grid: Grid, flow: Flow, edit doubts: [Doubts]) {
-  for index in reverse flow.order {
+  proved require flow.drains(grid) and marks_border(doubts, grid)
+  claim are_thorough(doubts, grid, flow)
+
+  for at, index in reverse flow.order {
+    invariant marks_border(doubts, grid)
+    invariant every i in 0..doubts.size {
+      if is_land(grid, i) and flow.ranks[i] >= at { is_carried(doubts, grid, flow, i) }
+    }
+
     receiver = flow.receiver(grid, index)
     if grid.is_on_map(receiver) { doubts[receiver] = doubts[receiver].joined(doubts[index]) }
   }
@@ -123,4 +176,14 @@ fn Doubts.joined(self, other: Doubts) -> Doubts {
     reaches_gap: @reaches_gap or other.reaches_gap,
     may_take_overflow: @may_take_overflow or other.may_take_overflow,
   }
+}
+
+// Doubt about a cell reaches each cell that its water does.
+pub proof fn reach_downstream(doubts: [Doubts], grid: Grid, flow: Flow, start: Int, steps: Int) {
+  require flow.drains(grid), are_thorough(doubts, grid, flow)
+  claim if touches_unknown(grid, start) and is_land(grid, flow.after(grid, start, steps)) {
+    has_any(doubts[flow.after(grid, start, steps)])
+  }
+
+  if steps > 0 { reach_downstream(doubts, grid, flow, start, steps - 1) }
 }

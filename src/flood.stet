@@ -194,6 +194,13 @@ pub fn Flow.receiver(self, grid: Grid, index: Int) -> Int {
   grid.neighbor(index, @directions[index])
 }
 
+// Where a drop that lands on `start` is after some steps. It stays put once it's off the map.
+pub spec fn Flow.after(self, grid: Grid, start: Int, steps: Int) -> Int {
+  if steps <= 0 { return start }
+  at = @after(grid, start, steps - 1)
+  if is_land(grid, at) and at < @directions.size { step(grid, at, @directions[at]) } else { at }
+}
+
 // Whether the cell has no lower neighbor on the map, once the pits are filled.
 pub fn Flow.is_flat(self, grid: Grid, index: Int) -> Bool {
   receiver = @receiver(grid, index)

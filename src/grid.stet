@@ -154,7 +154,9 @@ pub fn Grid.way_off(self, index: Int) -> Direction? {
     0 <= step(self, index, way) < @kinds.size and not is_land(self, step(self, index, way))
   }
 
-  claim if result is none { is_land(self, index - 1) }
+  claim if result is none {
+    every way: Direction { is_land(self, step(self, index, way)) }
+  }
 
   for way in Direction.all {
     if not @is_on_map(@neighbor(index, way)) { return way }
