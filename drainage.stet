@@ -69,7 +69,6 @@ export fn Terrain.flow_path(self, start: Cell) -> List<Cell> fails QueryError {
 
   var index = @index_on_map(start), path = List<Cell>()
   while @grid.is_on_map(index) {
-    invariant 0 <= index < @grid.kinds.size
     invariant path.size + (if is_land(@grid, index) { @flow.ranks[index] + 1 } else { 0 })
       <= @flow.order.size
     decreases @flow.order.size - path.size

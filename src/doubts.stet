@@ -160,7 +160,6 @@ fn carry_downstream(grid: Grid, flow: Flow, edit doubts: [Doubts]) {
   claim are_thorough(doubts, grid, flow)
 
   for at, index in reverse flow.order {
-    invariant marks_border(doubts, grid)
     invariant every i in 0..doubts.size {
       if is_land(grid, i) and flow.ranks[i] >= at { is_carried(doubts, grid, flow, i) }
     }

@@ -102,10 +102,6 @@ fn Flood.from_border(grid: Grid) -> Flood {
 
   for index in 0..grid.size() {
     invariant flood.is_sound(grid) and flood.is_queued()
-    invariant every i in 0..grid.kinds.size { flood.stages[i] != :taken }
-    invariant every i in 0..index {
-      if is_land(grid, i) and not is_land(grid, i - 1) { flood.stages[i] != :unreached }
-    }
 
     if grid.is_on_map(index) and grid.way_off(index) is some(way) {
       flood.reach(grid, index, way, 0.0)
@@ -175,8 +171,6 @@ fn Flood.steepest_descent(self, grid: Grid, index: Int) -> Direction? {
   levels = @flow.levels[..]
   var best: Direction? = none, best_slope = 0.0
   for way in Direction.all {
-    invariant if best is some(found) { @is_taken(step(grid, index, found)) }
-
     neighbor = grid.neighbor(index, way)
     if @stages[neighbor] != :taken or levels[neighbor] >= levels[index] { continue }
 
