@@ -22,6 +22,7 @@
   west, north, and then diagonally in the same turn.
 - A cell on the border of the map drains off it only if it has no lower neighbor.
 - A pit that could spill at two places of the same height spills at the first, counting row by row.
+- If a divide's lowest pass is a dead-level crest, the slopes on both sides of all of it are marked.
 - The mark is about more land draining to a point. It doesn't warn that unsurveyed ground could hold
   back a lake that rises to the point itself.
 - A point may be snapped from a cell with no data, but not from outside the grid. Of stream cells that

@@ -1,3 +1,96 @@
 # drainage
 
-A library for a Rust mapping tool, which turns an elevation grid into streams and catchments.
+A library for a Rust mapping tool. Give it a grid of elevations, and it fills the pits, works out where
+water flows, and answers two questions: where are the streams, and how much land drains to this point?
+
+## Using it
+Build the crate:
+
+    stet release drainage.stet --lib rust -o dist/rust
+
+Add `stet_drainage = { path = "dist/rust" }` to your dependencies, and call it:
+
+```rust
+use stet_drainage::{Cell, Coverage, Terrain};
+
+fn main() -> Result<(), Box<dyn std::error::Error>> {
+    // A valley of 5 by 4 cells, each 10 m wide, row by row. -9999 would mean no data.
+    let elevations = [
+        9.0, 8.0, 7.0, 8.0, 9.0,
+        8.0, 7.0, 6.0, 7.0, 8.0,
+        7.0, 6.0, 5.0, 6.0, 7.0,
+        6.0, 5.0, 4.0, 5.0, 6.0,
+    ];
+    let terrain = Terrain::new(5, 4, 10.0, &elevations, Some(-9999.0))?;
+
+    let stream_area = 400.0; // A stream begins where 400 m² drains to a cell.
+    println!("streams: {}", terrain.streams(stream_area)?.len());
+
+    // Look for a stream within 25 m of the culvert.
+    let culvert = Cell { column: 1, row: 2 };
+    let (snap, catchment) = terrain.catchment_near(&culvert, stream_area, 25.0)?;
+    println!("moved {} m to {:?}", snap.distance, snap.to);
+    match catchment.coverage {
+        Coverage::Complete => println!("{} m² drains here", catchment.area),
+        Coverage::PossiblyIncomplete(why) => println!("{} m² on this map: {why:?}", catchment.area),
+    }
+    println!("{:?}", catchment.boundary.outline);
+    Ok(())
+}
+```
+
+| Call | What it gives |
+|-|-|
+| `Terrain::new` | The handle, which threads can share. Elevations are `f32`, and NaN is always missing data. |
+| `streams(min_area)` | Each stretch between junctions: its cells, area and coverage, and the stretch it flows into. |
+| `catchment_near(point, min_area, radius)` | Where the point moved, and that cell's boundary, area and coverage. |
+| `catchment_at(cell)` | The same for exactly that cell, with no snapping. |
+| `flow_path(cell)` | The cells that water passes on its way off the map. |
+| `filled_elevations()` | The grid with its pits filled. |
+
+Positions are columns and rows from the top left, and a boundary's corners lie on the grid lines. Lengths
+are in the cell size's unit. Bad input comes back as a `GridError` or a `QueryError`.
+
+hosts/rust is a small caller. It makes up a `valley` or a `plateau`, and draws its streams and one
+catchment. Streams that may drain more land than the map shows are purple.
+
+    cargo run --manifest-path hosts/rust/Cargo.toml -- valley 100 140 dist/map.bmp
+    cargo test --manifest-path hosts/rust/Cargo.toml
+
+## What it decides
+- **Flats.** Water crosses dead-level ground by the shortest way to an outlet, so streams there are
+  straight and often parallel. In a filled pit, such as the one behind a road, it follows the drowned bed.
+- **Where streams begin.** Wherever `min_area` drains through a cell. A river that enters from beyond
+  the map starts with no area, so it only shows once it has gathered that much.
+- **Snapping.** A point goes to the nearest stream cell, and to the smaller stream in a tie. Use the
+  `min_area` that you drew the streams with, since a creek that drains less isn't a stream. If there's none
+  within the radius, the call fails.
+- **Gaps.** Missing data that reaches the edge, such as the sea, is off the map. A gap that land encloses
+  is filled like a pit, so a river keeps its catchment across it. Its cells count toward `area`, and
+  `gap_area` says how much of that they are.
+- **Possibly incomplete.** A catchment is marked if it `reaches_edge` or `reaches_gap`. It's also marked
+  `may_take_overflow` if a flat or a hollow that runs beyond the data could spill into it.
+
+On one core, a grid of 2,000 by 2,000 takes about a second, and 5,000 by 5,000 takes 6 to 8 seconds and
+about 30 bytes a cell. Pure noise of that size takes 26 seconds. A catchment that covers the whole of the
+larger grid takes under a second.
+
+## What's proved, and what's tested
+Proved, for every grid:
+- The flood comes to an end, and in any terrain that it makes, water from every cell on the map leaves
+  the map. `flow_path` always finishes, and only refuses a cell that's not on the map.
+- `catchment_at` and `catchment_near` never call a catchment complete if water comes to it from a cell
+  that touches the edge or a gap. Reading which cells are missing, and the mark on a stream, are only tested.
+- The search for a stream takes the nearest stream cell in the square that it's given, and the one that
+  drains least in a tie. Turning the radius into that square, and which cells are streams, are only tested.
+
+Tested, on drawn and generated land:
+- Pits are filled exactly to where they spill, and water never climbs.
+- Areas, boundaries, streams and snaps agree with following a drop from each cell.
+- Surveying more land, with walls and chasms in it, adds nothing to a complete catchment, unless a lake
+  rises to the point itself. This is what checks the overflow mark.
+- A catchment that's well inside the data is called complete.
+- Bad input is refused, and the calls work from Rust, on several threads and on 4 million cells.
+
+Outside `flow_path`, indexes and arithmetic are checked at run time where they aren't proved. A slip there
+would end the call with an error, and not your program.
