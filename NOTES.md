@@ -21,7 +21,8 @@
 - Water leaves a cell for the one of its eight neighbors that's steepest downhill. Ties go east, south,
   west, north, and then diagonally in the same turn.
 - A cell on the border of the map drains off it only if it has no lower neighbor.
-- A pit that could spill at two places of the same height spills at the first, counting row by row.
+- A pit that could spill at two places of the same height spills at just one: the nearer to lower
+  ground, or else the first, counting row by row.
 - If a divide's lowest pass is a dead-level crest, the slopes on both sides of all of it are marked.
 - The mark is about more land draining to a point. It doesn't warn that unsurveyed ground could hold
   back a lake that rises to the point itself.
