@@ -28,3 +28,5 @@
   back a lake that rises to the point itself.
 - A point may be snapped from a cell with no data, but not from outside the grid. Of stream cells that
   are equally near and drain the same area, it takes the first, counting row by row.
+- A distance or an area that misses `radius` or `min_area` by one part in 10^12 or less meets it, so that
+  three cells of 0.1 are within 0.3. The distance that's reported is never more than the radius.

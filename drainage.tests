@@ -218,3 +218,46 @@ test "a point snaps to the nearest of the listed streams" (landscape: Landscape,
     expect terrain.catchment_near(point, min_area, radius) fails :no_stream_nearby
   }
 }
+
+test "a stream that's exactly the radius away is found, though 3 * 0.1 rounds up" {
+  terrain = Terrain.new(4, 1, 0.1, [4.0, 3.0, 2.0, 1.0], none)
+  (moved, _) = terrain.catchment_near(at(0, 0), 0.035, 0.3)
+  expect moved == Snap { from: at(0, 0), to: at(3, 0), distance: 0.3 }
+  expect terrain.catchment_near(at(0, 0), 0.035, 0.299_999_999) fails :no_stream_nearby
+}
+
+test "a cell that drains exactly the least area is a stream, though 0.7 * 0.7 rounds down" {
+  terrain = Terrain.new(2, 1, 0.7, [2.0, 1.0], none)
+  expect terrain.streams(0.49).map(stream => stream.cells) == [[at(0, 0), at(1, 0)]]
+  expect terrain.streams(0.490_000_001).map(stream => stream.cells) == [[at(1, 0)]]
+}
+
+test "the unit of length changes no stream and no snap" (landscape: Landscape, seed: Int) {
+  survey = surveys.generated(landscape, seed, 14)
+  in_cells = Terrain.new(survey.columns, survey.rows, 1.0, survey.elevations, none)
+  (min_cells, reach) = (Sim.below(12), Sim.below(7))
+
+  // Each number is the nearest float to a decimal, as it would be if someone had typed it.
+  (digits, scale) = (1 + Sim.below(999), F64(10.pow(Sim.below(7))))
+  cell_size = F64(digits) / scale
+  min_area = F64(min_cells * digits * digits) / (scale * scale)
+  radius = F64(reach * digits) / scale
+
+  terrain = Terrain.new(survey.columns, survey.rows, cell_size, survey.elevations, none)
+  expect terrain.streams(min_area).map(stream => stream.cells)
+    == in_cells.streams(F64(min_cells)).map(stream => stream.cells)
+
+  row = Sim.below(survey.rows)
+  for column in 0..survey.columns {
+    point = at(column, row)
+    (expected, same) = in_cells.catchment_near(point, F64(min_cells), F64(reach)) catch _ {
+      expect terrain.catchment_near(point, min_area, radius) fails :no_stream_nearby
+      continue
+    }
+
+    (moved, catchment) = terrain.catchment_near(point, min_area, radius)
+    expect moved.to == expected.to and moved.distance <= radius
+    expect (moved.distance / cell_size - expected.distance).abs() < 1e-12
+    expect (catchment.area / cell_size / cell_size - same.area).abs() < 1e-12
+  }
+}

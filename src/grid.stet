@@ -68,6 +68,10 @@ pub type Grid {
 // Indexes and counts of cells are kept in 32 bits, which halves the memory that they take.
 const max_indexes = (1 << 32) - 1
 
+// A length or an area that misses a limit by this share of it still meets the limit. Decimals
+// aren't exact as floats, so three cells of 0.1 would otherwise be farther than 0.3.
+pub const rounding = 1e-12
+
 // An elevation is missing if it's NaN, or equal to `no_data`.
 pub fn Grid.new(columns: Size, rows: Size, cell_size: F64, elevations: [F32], no_data: F32?) -> Grid
     fails GridError {

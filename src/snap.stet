@@ -1,13 +1,13 @@
 // Moves a point onto the nearest stream.
 
-import ./grid { Cell, Grid }
+import ./grid { Cell, Grid, rounding }
 import ./streams { is_stream }
 
 // Where a point was moved. If it was already on a stream, the cells are the same.
 pub data Snap {
   from: Cell,
   to: Cell,
-  // Between the middles of the two cells.
+  // Between the middles of the two cells. It's never more than the radius.
   distance: F64,
 }
 
@@ -15,11 +15,14 @@ pub data Snap {
 pub fn to_stream(grid: Grid, counts: [u32], min_area: F64, point: Cell, radius: F64) -> Snap? {
   require grid.contains(point), radius >= 0.0
 
+  most_cells = radius / grid.cell_size * (1.0 + rounding)
+
   // The search need not go past the grid, however large the radius is.
-  reach = (radius / grid.cell_size).ceil().to_int_clamped(0, grid.columns + grid.rows)
+  reach = most_cells.ceil().to_int_clamped(0, grid.columns + grid.rows)
   to = try nearest_stream(grid, counts, min_area, point, reach)
-  distance = F64(squared_distance(point, to)).sqrt() * grid.cell_size
-  if distance <= radius { Snap { from: point, to, distance } } else { none }
+  cells = F64(squared_distance(point, to)).sqrt()
+  if cells > most_cells { return none }
+  Snap { from: point, to, distance: min(cells * grid.cell_size, radius) }
 }
 
 // The nearest stream cell that's at most `reach` columns and rows away. Size only settles a tie,

@@ -2,7 +2,7 @@
 
 import ./doubts { Coverage, Doubts }
 import ./flood { Flow }
-import ./grid { Cell, Direction, Grid }
+import ./grid { Cell, Direction, Grid, rounding }
 
 // A stretch of stream, from a source or a junction to the next junction or the border of the map.
 pub data Stream {
@@ -17,7 +17,7 @@ pub data Stream {
 }
 
 pub fn is_stream(grid: Grid, counts: [u32], min_area: F64, index: Int) -> Bool {
-  grid.is_on_map(index) and grid.area_of(counts[index]) >= min_area
+  grid.is_on_map(index) and grid.area_of(counts[index]) >= min_area * (1.0 - rounding)
 }
 
 // The streams, in the order of their first cells, row by row.
