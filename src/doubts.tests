@@ -100,25 +100,41 @@ fn extended(survey: Survey, margin: Int, seed: Int) -> Survey {
   Survey { columns: survey.columns + 2 * margin, rows: survey.rows + 2 * margin, elevations }
 }
 
+// For each index, the cells whose water passes through it. They're counted from `margin` cells in,
+// so that the same land has the same names in a wider survey.
+fn plain_catchments(grid: Grid, flow: Flow, margin: Int) -> List<List<Cell>> {
+  var catchments = List.filled(grid.size(), List<Cell>())
+  for start in 0..grid.size() {
+    cell = grid.cell_at(start)
+    var index = start
+    while grid.is_on_map(index) {
+      catchments[index].push(Cell { column: cell.column - margin, row: cell.row - margin })
+      index = flow.receiver(grid, index)
+    }
+  }
+
+  catchments
+}
+
 // This knows nothing of how the doubts are found. It leaves out only a point that a lake in the
 // larger survey rises to, since that point no longer has a catchment of its own.
 fn expect_complete_catchments_hold(landscape: Landscape, seed: Int) {
   survey = surveys.generated(landscape, seed, 20)
   grid = survey.grid()
   flow = Flow.new(grid)
-  (counts, doubts) = (flow.accumulate(grid), find(grid, flow))
+  (catchments, doubts) = (plain_catchments(grid, flow, 0), find(grid, flow))
 
   for attempt in 0..4 {
     wider = extended(survey, 2, seed +% attempt).grid()
     wider_flow = Flow.new(wider)
-    wider_counts = wider_flow.accumulate(wider)
+    wider_catchments = plain_catchments(wider, wider_flow, 2)
     for index in flow.order {
       if doubts[index].coverage() != :complete { continue }
 
       var below = Int(index)
       while flow.levels[below] == flow.levels[index] { below = flow.receiver(grid, below) }
       is_awash = wider_flow.levels[same_place(grid, wider, below)] >= flow.levels[index]
-      expect is_awash or wider_counts[same_place(grid, wider, index)] <= counts[index]
+      expect is_awash or wider_catchments[same_place(grid, wider, index)] == catchments[index]
     }
   }
 }
@@ -129,7 +145,10 @@ fn same_place(grid: Grid, wider: Grid, index: Int) -> Int {
   wider.index_of(Cell { column: cell.column + margin, row: cell.row + margin })
 }
 
-test "more survey adds no land to a complete catchment" (landscape: Landscape, seed: Int) {
+test "more survey leaves a complete catchment with the same cells" (
+  landscape: Landscape,
+  seed: Int,
+) {
   expect_complete_catchments_hold(landscape, seed)
 }
 
