@@ -1,5 +1,5 @@
 import ./grid { Cell }
-import ./surveys { Landscape }
+import ./surveys { Landscape, Survey }
 
 // Draws the way that water leaves each cell.
 fn arrows(picture: Str) -> Text {
@@ -73,6 +73,94 @@ test "a flat lake bed drains by the shortest way to its outlet" {
     """)
       .lines()[1..4]
     == ["→→→→→↘↓", "→→→→→→→", "→→→→→↗↑"]
+}
+
+// The length of a step, worked out without the table of directions.
+fn step_length(grid: Grid, from: Int, to: Int) -> F64 {
+  (a, b) = (grid.cell_at(from), grid.cell_at(to))
+  F64((a.column - b.column).pow(2) + (a.row - b.row).pow(2)).sqrt()
+}
+
+// How far each cell is, over level ground, from one that has a lower neighbor or is on the border.
+fn plain_distances(grid: Grid, levels: [F32]) -> List<F64> {
+  var distances = List.filled(grid.size(), F64.infinity())
+  loop {
+    var has_changed = false
+    for index in 0..grid.size() {
+      if not grid.is_on_map(index) { continue }
+      for way in Direction.all {
+        neighbor = grid.neighbor(index, way)
+        if levels[neighbor] > levels[index] { continue }
+
+        is_lower = levels[neighbor] < levels[index]
+        distance = if is_lower {
+          0.0
+        } else {
+          distances[neighbor] + step_length(grid, index, neighbor)
+        }
+
+        if distance < distances[index] { (distances[index], has_changed) = (distance, true) }
+      }
+    }
+
+    if not has_changed { return distances }
+  }
+}
+
+test "water crosses each dead flat by a shortest way" (landscape: Landscape, seed: Int) {
+  // Filling the pits first turns each of them into a dead flat, with a ragged shore and islands.
+  survey = surveys.generated(landscape, seed, 24)
+  unfilled = survey.grid()
+  levels = plain_levels(unfilled)
+  elevations = List.filled_by(survey.elevations.size, i => {
+    level = levels[unfilled.index_of(Cell { column: i % survey.columns, row: i / survey.columns })]
+    if level.is_finite() { level } else { F32.nan() }
+  })
+
+  grid = Survey { ..survey, elevations }.grid()
+  flow = Flow.new(grid)
+  shortest = plain_distances(grid, levels)
+  for start in flow.order {
+    var index = Int(start), length = 0.0
+    while levels[flow.receiver(grid, index)] == levels[index] {
+      length += step_length(grid, index, flow.receiver(grid, index))
+      index = flow.receiver(grid, index)
+    }
+
+    // Ways of different lengths on a map this small differ by far more than this.
+    expect (length - shortest[start]).abs() < 1e-9
+  }
+}
+
+test "water on a slope takes the first of the steepest ways" (landscape: Landscape, seed: Int) {
+  grid = surveys.generated(landscape, seed, 14).grid()
+  flow = Flow.new(grid)
+  levels = plain_levels(grid)
+  ways: List<Direction> = [
+    :east,
+    :south,
+    :west,
+    :north,
+    :south_east,
+    :south_west,
+    :north_west,
+    :north_east,
+  ]
+  for index in flow.order {
+    lower = ways
+      .map(way => grid.neighbor(index, way))
+      .filter(neighbor => grid.is_on_map(neighbor) and levels[neighbor] < levels[index])
+    steepest = lower.min_by(neighbor => {
+      height = if grid.kinds[neighbor] == :gap { levels[neighbor] } else { grid.ground[neighbor] }
+      (F64(height) - F64(levels[index])) / F64(F32(step_length(grid, index, neighbor)))
+    })
+
+    if steepest is some(neighbor) {
+      expect flow.receiver(grid, index) == neighbor
+    } else if grid.way_off(index) is not none {
+      expect not grid.is_on_map(flow.receiver(grid, index))
+    }
+  }
 }
 
 test "in a pit behind a road, water follows the drowned creek bed" {
