@@ -5,7 +5,7 @@
 import ./src/catchment { Catchment }
 import ./src/doubts { Doubts, are_thorough, touches_unknown }
 import ./src/flood { Flow }
-import ./src/grid { Cell, Grid, GridError, is_land }
+import ./src/grid { Cell, Grid, GridError, is_acceptable, is_land }
 import ./src/snap { Snap }
 import ./src/streams { Stream }
 
@@ -42,6 +42,13 @@ export fn Terrain.new(
   elevations: [F32],
   no_data: F32?,
 ) -> Terrain fails GridError {
+  claim succeeds == is_acceptable(columns, rows, cell_size, elevations, no_data)
+  claim if succeeds { result.grid.columns == columns and result.grid.rows == rows }
+  claim if succeeds { result.grid.cell_size == cell_size }
+  claim if succeeds {
+    result.grid.shows(elevations, no_data) and result.grid.has_true_gaps()
+  }
+
   grid = Grid.new(columns, rows, cell_size, elevations, no_data)
   flow = Flow.new(grid)
   Terrain { counts: flow.accumulate(grid), doubts: doubts.find(grid, flow), grid, flow }

@@ -4,6 +4,8 @@
 // every cell on the map has eight neighbors. An *index* is a position in that layout, and a Cell is
 // a position as the caller counts it.
 
+part proofs/grid
+
 // A cell of the caller's grid. Column 0 of row 0 is the first elevation, at the top left.
 pub data Cell { column: Int, row: Int }
 
@@ -64,6 +66,9 @@ pub type Grid {
   pub readonly ground: List<F32>,
 }
   claim @kinds.size == (@columns + 2) * (@rows + 2) and @kinds.size <= max_indexes
+  claim @ground.size == @kinds.size and every height in @ground { not height.is_nan() }
+  claim @cell_size > 0.0 and @cell_size.is_finite()
+  claim has_margin(@kinds, @columns, @rows)
 
 // Indexes and counts of cells are kept in 32 bits, which halves the memory that they take.
 const max_indexes = (1 << 32) - 1
@@ -75,6 +80,13 @@ pub const rounding = 1e-12
 // An elevation is missing if it's NaN, or equal to `no_data`.
 pub fn Grid.new(columns: Size, rows: Size, cell_size: F64, elevations: [F32], no_data: F32?) -> Grid
     fails GridError {
+  claim succeeds == is_acceptable(columns, rows, cell_size, elevations, no_data)
+  claim if succeeds {
+    result.columns == columns and result.rows == rows and result.cell_size == cell_size
+  }
+
+  claim if succeeds { result.shows(elevations, no_data) and result.has_true_gaps() }
+
   if columns == 0 or rows == 0 { fail :empty }
   size = (columns + 2).checked_mul(rows + 2) else fail :too_large
   if size > max_indexes { fail :too_large }
@@ -88,7 +100,12 @@ pub fn Grid.new(columns: Size, rows: Size, cell_size: F64, elevations: [F32], no
   stride = columns + 2
   var kinds = List.filled(size, Kind.off_map), ground = List.filled(size, -F32.infinity())
   for row in 0..rows {
+    invariant is_read_to(kinds, ground, columns, rows, elevations, no_data, row, 0)
+
     for column in 0..columns {
+      invariant is_read_to(kinds, ground, columns, rows, elevations, no_data, row, column)
+
+      proof places_are_distinct(columns, rows, column, row)
       elevation = elevations[row * columns + column]
       index = (row + 1) * stride + column + 1
       if elevation.is_nan() or no_data == elevation {
@@ -108,15 +125,36 @@ pub fn Grid.new(columns: Size, rows: Size, cell_size: F64, elevations: [F32], no
 
 // Takes off the map each gap that's joined to the margin, even by a corner.
 fn remove_open_gaps(edit kinds: [Kind], stride: Int) {
+  claim only_opens_gaps(old kinds, kinds)
+  claim every i in 0..kinds.size { is_shut(kinds, stride, i) }
+  claim keeps_enclosed(old kinds, kinds, stride)
+
   var pending = List<Int>()
   for start in 0..kinds.size {
+    invariant only_opens_gaps(old kinds, kinds) and keeps_enclosed(old kinds, kinds, stride)
+    invariant pending.is_empty()
+    invariant every i in 0..start { is_shut(kinds, stride, i) }
+
     if kinds[start] != :gap { continue }
     if not Direction.all.any(way => kinds[start + offset(way, stride)] == :off_map) { continue }
 
     kinds[start] = :off_map
     pending.push(start)
     while pending.pop() is some(index) {
-      for way in Direction.all {
+      invariant only_opens_gaps(old kinds, kinds) and keeps_enclosed(old kinds, kinds, stride)
+      invariant kinds[start] == :off_map
+      invariant every i in pending { 0 <= i < kinds.size and kinds[i] == :off_map }
+      invariant every i in 0..start { is_shut_but_for(kinds, stride, i, pending) }
+
+      for at, way in Direction.all {
+        invariant only_opens_gaps(old kinds, kinds) and keeps_enclosed(old kinds, kinds, stride)
+        invariant kinds[start] == :off_map and kinds[index] == :off_map
+        invariant every i in pending { 0 <= i < kinds.size and kinds[i] == :off_map }
+        invariant every i in 0..start { is_shut_but_for(kinds, stride, i, pending + [index]) }
+        invariant every done: Direction {
+          if Int(done) < at { not is_kind(kinds, beside(index, done, stride), :gap) }
+        }
+
         neighbor = index + offset(way, stride)
         if kinds[neighbor] == :gap {
           kinds[neighbor] = :off_map
@@ -140,11 +178,17 @@ pub fn Grid.contains(self, cell: Cell) -> Bool {
 
 pub fn Grid.index_of(self, cell: Cell) -> Int {
   require @contains(cell)
+  claim result == place(@columns, cell.column, cell.row) and 0 <= result < @kinds.size
+  claim @cell_at(result) == cell
 
   (cell.row + 1) * (@columns + 2) + cell.column + 1
 }
 
 pub fn Grid.cell_at(self, index: Int) -> Cell {
+  claim if is_land(self, index) {
+    @contains(result) and place(@columns, result.column, result.row) == index
+  }
+
   Cell { column: index % (@columns + 2) - 1, row: index / (@columns + 2) - 1 }
 }
 
@@ -176,4 +220,111 @@ pub spec fn is_land(grid: Grid, index: Int) -> Bool {
 
 pub spec fn step(grid: Grid, index: Int, way: Direction) -> Int {
   index + way.rows * (grid.columns + 2) + way.columns
+}
+
+spec fn beside(index: Int, way: Direction, stride: Int) -> Int {
+  index + way.rows * stride + way.columns
+}
+
+// The index of a column and a row, for claims.
+pub spec fn place(columns: Int, column: Int, row: Int) -> Int {
+  (row + 1) * (columns + 2) + column + 1
+}
+
+// Whether an index is one of the caller's cells, and not in the margin.
+pub spec fn is_inside(columns: Int, rows: Int, index: Int) -> Bool {
+  columns >= 0 and 1 <= index % (columns + 2) <= columns and 1 <= index / (columns + 2) <= rows
+}
+
+spec fn has_margin(kinds: [Kind], columns: Int, rows: Int) -> Bool {
+  every i in 0..kinds.size { is_inside(columns, rows, i) or kinds[i] == :off_map }
+}
+
+pub spec fn is_missing(elevation: F32, no_data: F32?) -> Bool {
+  elevation.is_nan() or no_data is some(mark) and elevation == mark
+}
+
+// Whether a grid makes sense, and is small enough to hold.
+pub spec fn is_acceptable(
+  columns: Int,
+  rows: Int,
+  cell_size: F64,
+  elevations: [F32],
+  no_data: F32?,
+) -> Bool {
+  size = (columns + 2) * (rows + 2)
+  columns > 0
+    and rows > 0
+    and 0 <= size < 1 << 32
+    and elevations.size == columns * rows
+    and cell_size > 0.0
+    and cell_size * cell_size > 0.0
+    and (cell_size * cell_size * F64(size)).is_finite()
+    and every elevation in elevations { is_missing(elevation, no_data) or elevation.is_finite() }
+}
+
+// A cell is surveyed exactly if the caller gave it an elevation, and then that's its ground.
+pub spec fn Grid.shows(self, elevations: [F32], no_data: F32?) -> Bool {
+  every column: Int, row: Int {
+    if 0 <= column < @columns and 0 <= row < @rows {
+      is_read(
+        @kinds,
+        @ground,
+        place(@columns, column, row),
+        elevations,
+        given_at(@columns, column, row),
+        no_data,
+      )
+    }
+  }
+}
+
+// Where a column and a row are in the caller's list of elevations.
+pub spec fn given_at(columns: Int, column: Int, row: Int) -> Int { row * columns + column }
+
+spec fn is_read(
+  kinds: [Kind],
+  ground: [F32],
+  index: Int,
+  elevations: [F32],
+  at: Int,
+  no_data: F32?,
+) -> Bool {
+  0 <= index < kinds.size
+    and index < ground.size
+    and 0 <= at < elevations.size
+    and if is_missing(elevations[at], no_data) {
+      kinds[index] != :surveyed
+    } else {
+      kinds[index] == :surveyed and ground[index] == elevations[at]
+    }
+}
+
+// No gap touches a cell that's off the map, and all missing data that land encloses is a gap.
+pub spec fn Grid.has_true_gaps(self) -> Bool {
+  (every i in 0..@kinds.size { is_shut(@kinds, @columns + 2, i) }) and every patch: Set<Int> {
+    if is_enclosed(@kinds, @columns + 2, patch)
+        and (every i in patch { is_inside(@columns, @rows, i) }) {
+      every i in patch { is_kind(@kinds, i, :gap) }
+    }
+  }
+}
+
+spec fn is_kind(kinds: [Kind], index: Int, kind: Kind) -> Bool {
+  0 <= index < kinds.size and kinds[index] == kind
+}
+
+spec fn is_shut(kinds: [Kind], stride: Int, index: Int) -> Bool {
+  if is_kind(kinds, index, :gap) {
+    every way: Direction { not is_kind(kinds, beside(index, way, stride), :off_map) }
+  }
+}
+
+// Whether a patch is all missing data, with surveyed land on every side of it.
+spec fn is_enclosed(kinds: [Kind], stride: Int, patch: Set<Int>) -> Bool {
+  every i in patch {
+    0 <= i < kinds.size and kinds[i] != :surveyed and every way: Direction {
+      patch.has(beside(i, way, stride)) or is_kind(kinds, beside(i, way, stride), :surveyed)
+    }
+  }
 }
