@@ -5,7 +5,7 @@
 import ./src/catchment { Catchment }
 import ./src/doubts { Doubts, are_thorough, touches_unknown }
 import ./src/flood { Flow }
-import ./src/grid { Cell, Grid, GridError, is_acceptable, is_land }
+import ./src/grid { Cell, Grid, GridError, given_at, is_acceptable, is_land, place }
 import ./src/snap { Snap }
 import ./src/streams { Stream }
 
@@ -32,6 +32,7 @@ QueryError is Shown {
 // An elevation grid whose drainage has been worked out. It never changes, so threads can share it.
 pub type Terrain { grid: Grid, flow: Flow, counts: List<u32>, doubts: List<Doubts> }
   claim @flow.drains(@grid) and are_thorough(@doubts, @grid, @flow)
+  claim @flow.fills_pits(@grid)
 
 // Works out where the rain drains. The elevations go row by row from the top left, and `cell_size`
 // is the side of a square cell. An elevation is missing if it's NaN, or equal to `no_data`.
@@ -56,9 +57,26 @@ export fn Terrain.new(
 
 // The elevations with each pit filled to where it spills. A missing elevation is NaN.
 export fn Terrain.filled_elevations(self) -> List<F32> {
+  claim result.size == @grid.columns * @grid.rows
+  claim every cell: Cell {
+    if @grid.contains(cell) { @lists_level(result, cell) }
+  }
+
   var elevations = List<F32>()
   for row in 0..@grid.rows {
+    invariant elevations.size == row * @grid.columns
+    invariant every cell: Cell {
+      if @grid.contains(cell) and cell.row < row { @lists_level(elevations, cell) }
+    }
+
     for column in 0..@grid.columns {
+      invariant elevations.size == row * @grid.columns + column
+      invariant every cell: Cell {
+        if @grid.contains(cell) and (cell.row < row or cell.row == row and cell.column < column) {
+          @lists_level(elevations, cell)
+        }
+      }
+
       index = @grid.index_of(Cell { column, row })
       elevations.push(if @grid.kinds[index] == :surveyed { @flow.levels[index] } else { F32.nan() })
     }
@@ -137,4 +155,17 @@ spec fn Terrain.is_enclosed(self, outlet: Int) -> Bool {
   every start: Int, steps: Int {
     if @flow.after(@grid, start, steps) == outlet { not touches_unknown(@grid, start) }
   }
+}
+
+// Whether a list in the caller's layout has this cell's level, or NaN if it wasn't surveyed.
+spec fn Terrain.lists_level(self, elevations: [F32], cell: Cell) -> Bool {
+  index = place(@grid.columns, cell.column, cell.row)
+  at = given_at(@grid.columns, cell.column, cell.row)
+  0 <= at < elevations.size
+    and 0 <= index < @grid.kinds.size
+    and if @grid.kinds[index] == :surveyed {
+      elevations[at] == @flow.levels[index]
+    } else {
+      elevations[at].is_nan()
+    }
 }

@@ -40,6 +40,28 @@ pub spec fn Flow.is_drained(self, grid: Grid, i: Int) -> Bool {
     and (not is_land(grid, next) or @ranks[next] < @ranks[i])
 }
 
+// Water never climbs, and no cell is under more water than it takes to reach a neighbor's level or
+// to leave the map. So each pit is filled exactly to where it spills.
+pub spec fn Flow.fills_pits(self, grid: Grid) -> Bool {
+  @levels.size == grid.kinds.size
+    and @directions.size == grid.kinds.size
+    and every i in 0..grid.kinds.size {
+      if is_land(grid, i) {
+        @runs_down(grid, i) and every way: Direction { @is_held(grid, i, step(grid, i, way)) }
+      }
+    }
+}
+
+pub spec fn Flow.runs_down(self, grid: Grid, i: Int) -> Bool {
+  next = step(grid, i, @directions[i])
+  @levels[i] >= grid.ground[i] and (not is_land(grid, next) or @levels[next] <= @levels[i])
+}
+
+// A cell is dry, or else this neighbor is high enough to hold its water back.
+pub spec fn Flow.is_held(self, grid: Grid, i: Int, neighbor: Int) -> Bool {
+  @levels[i] == grid.ground[i] or is_land(grid, neighbor) and @levels[i] <= @levels[neighbor]
+}
+
 // A cell that the flood has reached. `distance` is how far its water has to go over level ground.
 data Candidate { ground: F32, distance: F32, index: u32 }
 
@@ -65,12 +87,13 @@ type Flood {
 
 pub fn Flow.new(grid: Grid) -> Flow {
   claim result.drains(grid)
+  claim result.fills_pits(grid)
   claim terminates
 
   var flood = Flood.from_border(grid)
   while flood.candidates.pop(is_before) is some(candidate) {
-    invariant flood.is_sound(grid) and flood.has_border(grid) and flood.has_spread(grid)
-    invariant flood.is_queued()
+    invariant flood.is_sound(grid) and flood.has_border(grid) and flood.has_spread(grid, -1)
+    invariant flood.is_queued() and flood.is_ordered(grid) and flood.is_filling(grid)
     decreases (flood.stages.count(stage => stage != :taken), flood.candidates.size)
 
     // A cell is queued again if a shorter way to it turns up.
@@ -84,8 +107,8 @@ pub fn Flow.new(grid: Grid) -> Flow {
 }
 
 fn Flood.from_border(grid: Grid) -> Flood {
-  claim result.is_sound(grid) and result.has_border(grid) and result.has_spread(grid)
-  claim result.is_queued()
+  claim result.is_sound(grid) and result.has_border(grid) and result.has_spread(grid, -1)
+  claim result.is_queued() and result.is_ordered(grid) and result.is_filling(grid)
 
   directions = List.filled(grid.size(), Direction.east)
   var flood = Flood {
@@ -101,7 +124,10 @@ fn Flood.from_border(grid: Grid) -> Flood {
   }
 
   for index in 0..grid.size() {
-    invariant flood.is_sound(grid) and flood.is_queued()
+    invariant flood.is_sound(grid) and flood.is_queued() and flood.is_ordered(grid)
+    invariant identical(flood.flow.levels, grid.ground) and flood.flow.order.is_empty()
+    invariant every i in 0..flood.stages.size { flood.stages[i] != :taken }
+    invariant every i in 0..index { flood.is_met_from_border(grid, i) }
 
     if grid.is_on_map(index) and grid.way_off(index) is some(way) {
       flood.reach(grid, index, way, 0.0)
@@ -117,6 +143,12 @@ fn Flood.reach(edit self, grid: Grid, index: Int, way: Direction, distance: F32)
   proved require @is_way_out(grid, step(grid, index, way))
   claim @is_sound(grid)
   claim if (old self).is_queued() { @is_queued() }
+  claim if (old self).is_ordered(grid) and distance >= 0.0 { @is_ordered(grid) }
+  claim identical(@flow.levels, old @flow.levels) and @flow.order == old @flow.order
+  claim every i in 0..@stages.size {
+    i == index or @flow.directions[i] == (old @flow.directions)[i]
+  }
+
   claim @stages[index] == :reached
   claim every i in 0..@stages.size { i == index or @stages[i] == (old @stages)[i] }
 
@@ -128,8 +160,14 @@ fn Flood.reach(edit self, grid: Grid, index: Int, way: Direction, distance: F32)
 
 fn Flood.take_cell(edit self, grid: Grid, index: u32) {
   proved require @is_sound(grid) and is_land(grid, index) and @stages[index] == :reached
+  proved require @is_filling(grid)
+  proved require every i in 0..@stages.size {
+    if @stages[i] == :reached { grid.ground[index] <= grid.ground[i] }
+  }
+
   claim @is_sound(grid)
-  claim identical(@candidates, old @candidates)
+  claim @is_filling(grid) and @water() == @flow.levels[index]
+  claim identical(@candidates, old @candidates) and identical(@distances, old @distances)
   claim @stages[index] == :taken
   claim every i in 0..@stages.size { i == index or @stages[i] == (old @stages)[i] }
 
@@ -143,14 +181,23 @@ fn Flood.take_cell(edit self, grid: Grid, index: u32) {
 fn Flood.spread_from(edit self, grid: Grid, index: Int) {
   proved require @is_sound(grid) and is_land(grid, index) and @stages[index] == :taken
   proved require @is_queued()
-  claim @is_sound(grid) and @is_queued()
-  claim @has_only_reached(old self)
-  claim if is_land(grid, index + 1) { @stages[index + 1] != :unreached }
+    and @is_ordered(grid)
+    and @has_border(grid)
+    and @has_spread(grid, index)
+  proved require @is_filling(grid) and @water() == @flow.levels[index]
+  claim @is_sound(grid) and @is_queued() and @is_ordered(grid) and @is_filling(grid)
+  claim @has_only_reached(old self) and @has_border(grid) and @has_spread(grid, -1)
 
   level = @flow.levels[index]
   for at, way in Direction.all {
     invariant @is_sound(grid) and @is_queued() and @has_only_reached(old self)
-    invariant if at > 0 and is_land(grid, index + 1) { @stages[index + 1] != :unreached }
+    invariant @is_ordered(grid)
+      and @is_filling(grid)
+      and @water() == level
+      and @flow.levels[index] == level
+    invariant every done: Direction {
+      if Int(done) < at { @is_met(grid, step(grid, index, done)) }
+    }
 
     neighbor = grid.neighbor(index, way)
     if @stages[neighbor] == :taken or not grid.is_on_map(neighbor) { continue }

@@ -35,17 +35,64 @@ spec fn Flood.is_queued(self) -> Bool {
   }
 }
 
-// The flood starts at the west end of each run of land, and moves east along it.
+spec fn Flood.is_met(self, grid: Grid, i: Int) -> Bool {
+  not is_land(grid, i) or i < @stages.size and @stages[i] != :unreached
+}
+
+spec fn Flood.is_met_from_border(self, grid: Grid, i: Int) -> Bool {
+  @is_met(grid, i) or every way: Direction { is_land(grid, step(grid, i, way)) }
+}
+
+// The flood starts from every cell on the border.
 spec fn Flood.has_border(self, grid: Grid) -> Bool {
+  every i in 0..@stages.size { @is_met_from_border(grid, i) }
+}
+
+// It has met the neighbors of each cell that it has taken, unless that one is still `spreading`.
+spec fn Flood.has_spread(self, grid: Grid, spreading: Int) -> Bool {
   every i in 0..@stages.size {
-    if is_land(grid, i) and not is_land(grid, i - 1) { @stages[i] != :unreached }
+    @is_met(grid, i) or every way: Direction {
+      step(grid, i, way) == spreading or not @is_taken(step(grid, i, way))
+    }
   }
 }
 
-spec fn Flood.has_spread(self, grid: Grid) -> Bool {
-  every i in 0..@stages.size {
-    if is_land(grid, i) and @is_taken(i - 1) { @stages[i] != :unreached }
-  }
+// The lowest ground comes out of the queue first.
+spec fn Flood.is_ordered(self, grid: Grid) -> Bool {
+  is_heap(@candidates.items(), is_before)
+    and (every distance in @distances { distance >= 0.0 })
+    and every candidate in @candidates.items() {
+      candidate.index < grid.ground.size
+        and candidate.ground == grid.ground[candidate.index]
+        and candidate.distance >= 0.0
+    }
+}
+
+// How high the flood has risen, which is the level of the last cell that it took.
+spec fn Flood.water(self) -> F32 {
+  last = @flow.order.last() else return -F32.infinity()
+  @flow.levels.get(last) else -F32.infinity()
+}
+
+// Each taken cell is at or under the water, and each reached one is at the water or dry above it.
+spec fn Flood.is_filling(self, grid: Grid) -> Bool {
+  @flow.levels.size == grid.kinds.size
+    and @stages.size == grid.kinds.size
+    and @flow.directions.size == grid.kinds.size
+    and not @water().is_nan()
+    and (every i in 0..@stages.size {
+      if @stages[i] == :taken { @flow.levels[i] <= @water() and @flow.runs_down(grid, i) }
+    })
+    and (every i in 0..@stages.size {
+      if @stages[i] == :reached { @flow.levels[i] == max(grid.ground[i], @water()) }
+    })
+    and (every i in 0..@stages.size {
+      if @stages[i] != :unreached {
+        every way: Direction {
+          if @is_way_out(grid, step(grid, i, way)) { @flow.is_held(grid, i, step(grid, i, way)) }
+        }
+      }
+    })
 }
 
 spec fn Flood.has_only_reached(self, earlier: Flood) -> Bool {
@@ -65,11 +112,16 @@ spec fn replaced(ranks: [Int], at: Int, rank: Int) -> [Int] {
 
 proof fn reaches_everywhere(flood: Flood, grid: Grid, end: Int) {
   require 0 <= end <= flood.stages.size, flood.stages.size == grid.kinds.size
-  require flood.has_border(grid), flood.has_spread(grid)
+  require flood.has_border(grid), flood.has_spread(grid, -1)
   require every i in 0..flood.stages.size { flood.stages[i] != :reached }
   claim every i in 0..end {
     if is_land(grid, i) { flood.stages[i] == :taken }
   }
 
-  if end > 0 { reaches_everywhere(flood, grid, end - 1) }
+  if end > 0 {
+    reaches_everywhere(flood, grid, end - 1)
+
+    // A cell is on the border, or else the flood came to it from the west.
+    prove step(grid, end - 1, :west) == end - 2
+  }
 }
