@@ -4,8 +4,8 @@
 
 import ./src/catchment { Catchment }
 import ./src/doubts { Doubts, are_thorough, touches_unknown }
-import ./src/flood { Flow }
-import ./src/grid { Cell, Grid, GridError, given_at, is_acceptable, is_land, place }
+import ./src/flood { Flow, are_counted }
+import ./src/grid { Cell, Grid, GridError, given_at, index_at, is_acceptable, is_land }
 import ./src/snap { Snap }
 import ./src/streams { Stream }
 
@@ -32,7 +32,7 @@ QueryError is Shown {
 // An elevation grid whose drainage has been worked out. It never changes, so threads can share it.
 pub type Terrain { grid: Grid, flow: Flow, counts: List<u32>, doubts: List<Doubts> }
   claim @flow.drains(@grid) and are_thorough(@doubts, @grid, @flow)
-  claim @flow.fills_pits(@grid)
+  claim @flow.fills_pits(@grid) and are_counted(@counts, @grid, @flow)
 
 // Works out where the rain drains. The elevations go row by row from the top left, and `cell_size`
 // is the side of a square cell. An elevation is missing if it's NaN, or equal to `no_data`.
@@ -92,10 +92,41 @@ export fn Terrain.flow_path(self, start: Cell) -> List<Cell> fails QueryError {
   claim never panics
   claim succeeds == (@grid.contains(start) and is_land(@grid, @grid.index_of(start)))
 
+  // It starts there, follows the flow, and passes just the cells that `start` drains to.
+  claim if succeeds {
+    result.size > 0 and result[0] == start and @flow.leads_along(@grid, result)
+  }
+
+  claim if succeeds {
+    not is_land(@grid, @flow.next(@grid, index_at(@grid, result[result.size - 1])))
+  }
+
+  claim if succeeds {
+    every cell: Cell {
+      if @grid.contains(cell) {
+        result.has(cell) == @flow.drains_to(@grid, index_at(@grid, start), index_at(@grid, cell))
+      }
+    }
+  }
+
   var index = @index_on_map(start), path = List<Cell>()
   while @grid.is_on_map(index) {
     invariant path.size + (if is_land(@grid, index) { @flow.ranks[index] + 1 } else { 0 })
       <= @flow.order.size
+    invariant @flow.leads_along(@grid, path)
+    invariant if path.last() is some(last) {
+      path[0] == start and index == @flow.next(@grid, index_at(@grid, last))
+    } else {
+      index == index_at(@grid, start)
+    }
+
+    invariant every cell: Cell {
+      if @grid.contains(cell) {
+        @flow.drains_to(@grid, index_at(@grid, start), index_at(@grid, cell))
+          == (path.has(cell) or @flow.drains_to(@grid, index, index_at(@grid, cell)))
+      }
+    }
+
     decreases @flow.order.size - path.size
 
     path.push(@grid.cell_at(index))
@@ -118,12 +149,12 @@ export fn Terrain.catchment_at(self, outlet: Cell) -> Catchment fails QueryError
   claim if succeeds and result.coverage == :complete { @is_enclosed(@grid.index_of(outlet)) }
 
   index = @index_on_map(outlet)
-  prove every start: Int, steps: Int {
-    if touches_unknown(@grid, start) and @flow.after(@grid, start, steps) == index {
+  prove every start: Int {
+    if touches_unknown(@grid, start) and @flow.drains_to(@grid, start, index) {
       doubts.has_any(@doubts[index])
     }
   } by {
-    doubts.reach_downstream(@doubts, @grid, @flow, start, steps)
+    doubts.reach_downstream(@doubts, @grid, @flow, start, index)
   }
 
   Catchment.of(@grid, @flow, index, @doubts[index].coverage())
@@ -152,14 +183,14 @@ fn Terrain.index_on_map(self, cell: Cell) -> Int fails QueryError {
 
 // No water comes to this cell from one that touches the edge or a gap.
 spec fn Terrain.is_enclosed(self, outlet: Int) -> Bool {
-  every start: Int, steps: Int {
-    if @flow.after(@grid, start, steps) == outlet { not touches_unknown(@grid, start) }
+  every start: Int {
+    if @flow.drains_to(@grid, start, outlet) { not touches_unknown(@grid, start) }
   }
 }
 
 // Whether a list in the caller's layout has this cell's level, or NaN if it wasn't surveyed.
 spec fn Terrain.lists_level(self, elevations: [F32], cell: Cell) -> Bool {
-  index = place(@grid.columns, cell.column, cell.row)
+  index = index_at(@grid, cell)
   at = given_at(@grid.columns, cell.column, cell.row)
   0 <= at < elevations.size
     and 0 <= index < @grid.kinds.size

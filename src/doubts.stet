@@ -178,11 +178,12 @@ fn Doubts.joined(self, other: Doubts) -> Doubts {
 }
 
 // Doubt about a cell reaches each cell that its water does.
-pub proof fn reach_downstream(doubts: [Doubts], grid: Grid, flow: Flow, start: Int, steps: Int) {
-  require flow.drains(grid), are_thorough(doubts, grid, flow)
-  claim if touches_unknown(grid, start) and is_land(grid, flow.after(grid, start, steps)) {
-    has_any(doubts[flow.after(grid, start, steps)])
-  }
+pub proof fn reach_downstream(doubts: [Doubts], grid: Grid, flow: Flow, start: Int, outlet: Int) {
+  require flow.drains(grid), are_thorough(doubts, grid, flow), flow.drains_to(grid, start, outlet)
+  decreases flow.rank(start)
+  claim if has_any(doubts[start]) { has_any(doubts[outlet]) }
 
-  if steps > 0 { reach_downstream(doubts, grid, flow, start, steps - 1) }
+  if start != outlet {
+    reach_downstream(doubts, grid, flow, flow.next(grid, start), outlet)
+  }
 }

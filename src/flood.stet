@@ -4,9 +4,9 @@
 // reached. A cell only drains into one that was taken before it, or off the map, so water can't go
 // round in a circle.
 
-part proofs/flood
+part proofs/flood, proofs/counts
 
-import ./grid { Direction, Grid, is_land, step }
+import ./grid { Cell, Direction, Grid, index_at, is_land, step }
 
 pub type Flow {
   // The height of the ground once the pits are filled.
@@ -235,11 +235,44 @@ pub fn Flow.receiver(self, grid: Grid, index: Int) -> Int {
   grid.neighbor(index, @directions[index])
 }
 
-// Where a drop that lands on `start` is after some steps. It stays put once it's off the map.
-pub spec fn Flow.after(self, grid: Grid, start: Int, steps: Int) -> Int {
-  if steps <= 0 { return start }
-  at = @after(grid, start, steps - 1)
-  if is_land(grid, at) and at < @directions.size { step(grid, at, @directions[at]) } else { at }
+// These are `receiver` and `ranks` for claims, where any index is allowed.
+pub spec fn Flow.next(self, grid: Grid, index: Int) -> Int {
+  step(grid, index, @directions.get(index) else Direction.east)
+}
+
+pub spec fn Flow.rank(self, index: Int) -> Int { max(@ranks.get(index) else 0, 0) }
+
+// Whether a drop that lands on `start` passes through `outlet`, which may be the same cell. The
+// ranks only show that the recursion ends, since they fall at every step of a flow that `drains`.
+pub spec fn Flow.drains_to(self, grid: Grid, start: Int, outlet: Int) -> Bool {
+  decreases @rank(start)
+  claim if result {
+    is_land(grid, outlet) and (start == outlet or @rank(outlet) < @rank(start))
+  }
+
+  if not is_land(grid, start) { return false }
+  next = @next(grid, start)
+  start == outlet or @rank(next) < @rank(start) and @drains_to(grid, next, outlet)
+}
+
+// Whether the cells are on the map, and each drains into the one after it.
+pub spec fn Flow.leads_along(self, grid: Grid, cells: [Cell]) -> Bool {
+  (every cell in cells { grid.contains(cell) and is_land(grid, index_at(grid, cell)) })
+    and every k in 1..cells.size {
+      index_at(grid, cells[k]) == @next(grid, index_at(grid, cells[k - 1]))
+    }
+}
+
+// How many cells drain to `outlet`.
+pub spec fn Flow.drained_count(self, grid: Grid, outlet: Int) -> Int {
+  claim 0 <= result <= grid.kinds.size
+
+  range_list(0, grid.kinds.size).count(start => @drains_to(grid, start, outlet))
+}
+
+pub spec fn are_counted(counts: [u32], grid: Grid, flow: Flow) -> Bool {
+  counts.size == grid.kinds.size
+    and every i in 0..counts.size { counts[i] == flow.drained_count(grid, i) }
 }
 
 // Whether the cell has no lower neighbor on the map, once the pits are filled.
@@ -256,12 +289,20 @@ pub fn Flow.is_fed_from(self, grid: Grid, index: Int, way: Direction) -> Bool {
 
 // How many cells drain through each cell, counting itself. It's 0 off the map.
 pub fn Flow.accumulate(self, grid: Grid) -> List<u32> {
+  proved require @drains(grid)
+  claim are_counted(result, grid, self)
+
   var counts = List.filled(grid.size(), u32(0))
-  for index in reverse @order {
+  proof none_have_arrived(self, grid)
+  for at, index in reverse @order {
+    invariant every i in 0..counts.size { counts[i] == @arrived_count(grid, i, at) }
+
+    proof arrivals_move_on(self, grid, at)
     counts[index] += 1
     receiver = @receiver(grid, index)
     if grid.is_on_map(receiver) { counts[receiver] += counts[index] }
   }
 
+  proof all_have_arrived(self, grid)
   counts
 }

@@ -178,16 +178,14 @@ pub fn Grid.contains(self, cell: Cell) -> Bool {
 
 pub fn Grid.index_of(self, cell: Cell) -> Int {
   require @contains(cell)
-  claim result == place(@columns, cell.column, cell.row) and 0 <= result < @kinds.size
+  claim result == index_at(self, cell) and 0 <= result < @kinds.size
   claim @cell_at(result) == cell
 
   (cell.row + 1) * (@columns + 2) + cell.column + 1
 }
 
 pub fn Grid.cell_at(self, index: Int) -> Cell {
-  claim if is_land(self, index) {
-    @contains(result) and place(@columns, result.column, result.row) == index
-  }
+  claim if is_land(self, index) { @contains(result) and index_at(self, result) == index }
 
   Cell { column: index % (@columns + 2) - 1, row: index / (@columns + 2) - 1 }
 }
@@ -226,10 +224,10 @@ spec fn beside(index: Int, way: Direction, stride: Int) -> Int {
   index + way.rows * stride + way.columns
 }
 
-// The index of a column and a row, for claims.
-pub spec fn place(columns: Int, column: Int, row: Int) -> Int {
-  (row + 1) * (columns + 2) + column + 1
-}
+// This is `index_of` for claims, where any cell is allowed.
+pub spec fn index_at(grid: Grid, cell: Cell) -> Int { place(grid.columns, cell.column, cell.row) }
+
+spec fn place(columns: Int, column: Int, row: Int) -> Int { (row + 1) * (columns + 2) + column + 1 }
 
 // Whether an index is one of the caller's cells, and not in the margin.
 pub spec fn is_inside(columns: Int, rows: Int, index: Int) -> Bool {
