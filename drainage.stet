@@ -146,6 +146,7 @@ export fn Terrain.streams(self, min_area: F64) -> List<Stream> fails QueryError 
 // The catchment of exactly this cell, whether or not it's on a stream.
 export fn Terrain.catchment_at(self, outlet: Cell) -> Catchment fails QueryError {
   claim succeeds == (@grid.contains(outlet) and is_land(@grid, @grid.index_of(outlet)))
+  claim if succeeds { result.is_land_above(@grid, @flow, index_at(@grid, outlet)) }
   claim if succeeds and result.coverage == :complete { @is_enclosed(@grid.index_of(outlet)) }
 
   index = @index_on_map(outlet)

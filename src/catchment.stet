@@ -1,8 +1,10 @@
 // Gathers the land that drains to a cell.
 
+part proofs/catchment
+
 import ./doubts { Coverage }
 import ./flood { Flow }
-import ./grid { Cell, Direction, Grid }
+import ./grid { Cell, Direction, Grid, Kind, exact_area, index_at, is_land, step }
 import ./outline { Boundary }
 
 // The land that drains through a cell, with that cell itself.
@@ -16,15 +18,33 @@ pub data Catchment {
 }
 
 pub fn Catchment.of(grid: Grid, flow: Flow, outlet: Int, coverage: Coverage) -> Catchment {
+  proved require flow.drains(grid) and is_land(grid, outlet)
+  claim result.is_land_above(grid, flow, outlet) and result.coverage == coverage
+
   var cells = List<Cell>(), gap_count = 0, pending: List<Int> = [outlet]
   while pending.pop() is some(index) {
+    invariant every waiting in pending { is_land(grid, waiting) }
+    invariant every cell in cells { grid.contains(cell) }
+    invariant gap_count == cells.count(cell => is_gap(grid, index_at(grid, cell)))
+    invariant every start in 0..grid.kinds.size {
+      times_found(grid, flow, cells, pending, start) == Int(flow.drains_to(grid, start, outlet))
+    }
+
+    proof feeders_share_out(grid, flow, index)
     cells.push(grid.cell_at(index))
     if grid.kinds[index] == :gap { gap_count += 1 }
-    for way in Direction.all {
+    for at, way in Direction.all {
+      invariant every waiting in pending { is_land(grid, waiting) }
+      invariant every start in 0..grid.kinds.size {
+        times_found(grid, flow, cells, pending, start) + ways_in(grid, flow, start, index, at)
+          == Int(flow.drains_to(grid, start, outlet))
+      }
+
       if flow.is_fed_from(grid, index, way) { pending.push(grid.neighbor(index, way)) }
     }
   }
 
+  proof cells_add_up(grid, flow, cells, outlet, grid.kinds.size)
   Catchment {
     outlet: grid.cell_at(outlet),
     boundary: outline.trace(cells),
@@ -33,3 +53,15 @@ pub fn Catchment.of(grid: Grid, flow: Flow, outlet: Int, coverage: Coverage) -> 
     coverage,
   }
 }
+
+// Whether this is the land that drains to `outlet`, with no cell left out or counted twice.
+pub spec fn Catchment.is_land_above(self, grid: Grid, flow: Flow, outlet: Int) -> Bool {
+  gap_count = range_list(0, grid.kinds.size)
+    .count(start => flow.drains_to(grid, start, outlet) and is_gap(grid, start))
+  grid.contains(@outlet)
+    and index_at(grid, @outlet) == outlet
+    and identical(@area, exact_area(grid, flow.drained_count(grid, outlet)))
+    and identical(@gap_area, exact_area(grid, gap_count))
+}
+
+spec fn is_gap(grid: Grid, index: Int) -> Bool { grid.kinds.get(index) == Kind.gap }

@@ -224,6 +224,15 @@ spec fn beside(index: Int, way: Direction, stride: Int) -> Int {
   index + way.rows * stride + way.columns
 }
 
+// The area of some of a grid's cells, for claims.
+pub spec fn exact_area(grid: Grid, cell_count: Int) -> F64 {
+  if 0 <= cell_count <= max_indexes {
+    F64(cell_count) * (grid.cell_size * grid.cell_size)
+  } else {
+    F64.nan()
+  }
+}
+
 // This is `index_of` for claims, where any cell is allowed.
 pub spec fn index_at(grid: Grid, cell: Cell) -> Int { place(grid.columns, cell.column, cell.row) }
 
