@@ -6,7 +6,7 @@ import ./src/catchment { Catchment }
 import ./src/doubts { Doubts, are_thorough, touches_unknown }
 import ./src/flood { Flow, are_counted }
 import ./src/grid { Cell, Grid, GridError, given_at, index_at, is_acceptable, is_land }
-import ./src/snap { Snap }
+import ./src/snap { Snap, has_stream_within }
 import ./src/streams { Stream }
 
 // Why a question about a terrain was refused.
@@ -165,7 +165,20 @@ export fn Terrain.catchment_at(self, outlet: Cell) -> Catchment fails QueryError
 // move and the catchment there. Of cells that are equally near, it takes the one that drains least.
 export fn Terrain.catchment_near(self, point: Cell, min_area: F64, radius: F64) -> (Snap, Catchment)
     fails QueryError {
-  claim if succeeds { result.0.from == point and @grid.contains(result.0.to) }
+  claim succeeds
+    == (@grid.contains(point)
+      and min_area >= 0.0
+      and radius >= 0.0
+      and has_stream_within(@grid, @counts, min_area, point, radius))
+  claim if succeeds {
+    result.0.is_to_nearest(@grid, @counts, min_area, point, radius)
+  }
+
+  claim if succeeds { identical(result.1, @catchment_at(result.0.to)) }
+  claim if succeeds {
+    result.1.is_land_above(@grid, @flow, index_at(@grid, result.0.to))
+  }
+
   claim if succeeds and result.1.coverage == :complete { @is_enclosed(@grid.index_of(result.0.to)) }
 
   if not @grid.contains(point) { fail :outside_grid(point) }

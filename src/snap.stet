@@ -1,7 +1,9 @@
 // Moves a point onto the nearest stream.
 
-import ./grid { Cell, Grid, rounding }
-import ./streams { is_stream }
+part proofs/snap
+
+import ./grid { Cell, Grid, index_at, rounding }
+import ./streams { drains_enough, is_stream }
 
 // Where a point was moved. If it was already on a stream, the cells are the same.
 pub data Snap {
@@ -14,15 +16,45 @@ pub data Snap {
 // Returns none if there's no stream within `radius`.
 pub fn to_stream(grid: Grid, counts: [u32], min_area: F64, point: Cell, radius: F64) -> Snap? {
   require grid.contains(point), radius >= 0.0
+  claim (result is not none) == has_stream_within(grid, counts, min_area, point, radius)
+  claim if result is some(moved) { moved.is_to_nearest(grid, counts, min_area, point, radius) }
 
   most_cells = radius / grid.cell_size * (1.0 + rounding)
 
   // The search need not go past the grid, however large the radius is.
   reach = most_cells.ceil().to_int_clamped(0, grid.columns + grid.rows)
+  prove every cell: Cell {
+    if grid.contains(cell) and is_within(grid, point, radius, cell) {
+      is_in_square(point, reach, cell)
+    }
+  } by {
+    square_holds_circle(grid, point, cell, most_cells)
+  }
+
   to = try nearest_stream(grid, counts, min_area, point, reach)
-  cells = F64(squared_distance(point, to)).sqrt()
-  if cells > most_cells { return none }
-  Snap { from: point, to, distance: min(cells * grid.cell_size, radius) }
+  square = F64(squared_distance(point, to))
+  prove every other: Cell {
+    if is_choice(grid, counts, min_area, point, reach, other) {
+      square <= float_separation(point, other)
+    }
+  } by {
+    separation_fits(grid, point, other)
+    floats_keep_order(separation(point, to), separation(point, other))
+  }
+
+  if square > most_cells * most_cells { return none }
+
+  // A stream outside the square is beyond the radius, and so is farther than this one.
+  prove every other: Cell {
+    if grid.contains(other) and separation(point, other) <= separation(point, to) {
+      is_within(grid, point, radius, other)
+    }
+  } by {
+    separation_fits(grid, point, to)
+    floats_keep_order(separation(point, other), separation(point, to))
+  }
+
+  Snap { from: point, to, distance: min(square.sqrt() * grid.cell_size, radius) }
 }
 
 // The nearest stream cell that's at most `reach` columns and rows away. Size only settles a tie,
@@ -41,6 +73,7 @@ fn nearest_stream(grid: Grid, counts: [u32], min_area: F64, point: Cell, reach: 
       is_choice(grid, counts, min_area, point, reach, to)
         and best_distance == separation(point, to)
         and best_count == counts[grid.index_of(to)]
+        and to.row < row
     }
 
     invariant every other: Cell {
@@ -54,6 +87,7 @@ fn nearest_stream(grid: Grid, counts: [u32], min_area: F64, point: Cell, reach: 
         is_choice(grid, counts, min_area, point, reach, to)
           and best_distance == separation(point, to)
           and best_count == counts[grid.index_of(to)]
+          and (to.row < row or to.row == row and to.column < column)
       }
 
       invariant every other: Cell {
@@ -82,6 +116,53 @@ fn squared_distance(a: Cell, b: Cell) -> Int {
   across * across + down * down
 }
 
+pub spec fn has_stream_within(
+  grid: Grid,
+  counts: [u32],
+  min_area: F64,
+  point: Cell,
+  radius: F64,
+) -> Bool {
+  any cell: Cell {
+    grid.contains(cell)
+      and drains_enough(grid, counts, min_area, index_at(grid, cell))
+      and is_within(grid, point, radius, cell)
+  }
+}
+
+// The point moved to a stream within the radius, by the distance that's given, and no stream cell
+// on the whole map was a better choice.
+pub spec fn Snap.is_to_nearest(
+  self,
+  grid: Grid,
+  counts: [u32],
+  min_area: F64,
+  point: Cell,
+  radius: F64,
+) -> Bool {
+  @from == point
+    and grid.contains(@to)
+    and drains_enough(grid, counts, min_area, index_at(grid, @to))
+    and is_within(grid, point, radius, @to)
+    and @distance <= radius
+    and @distance == min(float_separation(point, @to).sqrt() * grid.cell_size, radius)
+    and every other: Cell {
+      if grid.contains(other) and drains_enough(grid, counts, min_area, index_at(grid, other)) {
+        is_no_worse(grid, counts, point, @to, other)
+      }
+    }
+}
+
+// This has its own figure for rounding, so that it checks the code's.
+spec fn is_within(grid: Grid, point: Cell, radius: F64, cell: Cell) -> Bool {
+  most_cells = radius / grid.cell_size * (1.0 + 1e-12)
+  float_separation(point, cell) <= most_cells * most_cells
+}
+
+spec fn float_separation(a: Cell, b: Cell) -> F64 {
+  if 0 <= separation(a, b) < 1 << 63 { F64(separation(a, b)) } else { F64.infinity() }
+}
+
 // Whether a cell is on a stream, and within reach of the point.
 spec fn is_choice(
   grid: Grid,
@@ -92,16 +173,24 @@ spec fn is_choice(
   cell: Cell,
 ) -> Bool {
   grid.contains(cell)
-    and -reach <= cell.column - point.column <= reach
-    and -reach <= cell.row - point.row <= reach
-    and is_stream(grid, counts, min_area, grid.index_of(cell))
+    and is_in_square(point, reach, cell)
+    and drains_enough(grid, counts, min_area, index_at(grid, cell))
 }
 
-// Whether `a` is nearer to the point than `b`, or is as near and drains no more.
+spec fn is_in_square(point: Cell, reach: Int, cell: Cell) -> Bool {
+  -reach <= cell.column - point.column <= reach and -reach <= cell.row - point.row <= reach
+}
+
+// Whether `a` is nearer to the point than `b`, or else drains less, or else is no later, row by
+// row.
 spec fn is_no_worse(grid: Grid, counts: [u32], point: Cell, a: Cell, b: Cell) -> Bool {
-  separation(point, a) < separation(point, b)
-    or separation(point, a) == separation(point, b)
-      and counts[grid.index_of(a)] <= counts[grid.index_of(b)]
+  (a_count, b_count) = (counts.get(index_at(grid, a)) else 0, counts.get(index_at(grid, b)) else 0)
+  if separation(point, a) != separation(point, b) {
+    return separation(point, a) < separation(point, b)
+  }
+
+  if a_count != b_count { return a_count < b_count }
+  a.row < b.row or a.row == b.row and a.column <= b.column
 }
 
 spec fn separation(a: Cell, b: Cell) -> Int {

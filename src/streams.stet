@@ -2,7 +2,7 @@
 
 import ./doubts { Coverage, Doubts }
 import ./flood { Flow }
-import ./grid { Cell, Direction, Grid, rounding }
+import ./grid { Cell, Direction, Grid, exact_area, is_land, rounding }
 
 // A stretch of stream, from a source or a junction to the next junction or the border of the map.
 pub data Stream {
@@ -17,7 +17,16 @@ pub data Stream {
 }
 
 pub fn is_stream(grid: Grid, counts: [u32], min_area: F64, index: Int) -> Bool {
+  claim result == drains_enough(grid, counts, min_area, index)
+
   grid.is_on_map(index) and grid.area_of(counts[index]) >= min_area * (1.0 - rounding)
+}
+
+// This is `is_stream` for claims. It has its own figure for rounding, so that it checks the code's.
+pub spec fn drains_enough(grid: Grid, counts: [u32], min_area: F64, index: Int) -> Bool {
+  is_land(grid, index)
+    and index < counts.size
+    and exact_area(grid, counts[index]) >= min_area * (1.0 - 1e-12)
 }
 
 // The streams, in the order of their first cells, row by row.
