@@ -7,7 +7,7 @@ import ./src/doubts { Doubts, are_thorough, touches_unknown }
 import ./src/flood { Flow, are_counted }
 import ./src/grid { Cell, Grid, GridError, given_at, index_at, is_acceptable, is_land }
 import ./src/snap { Snap, has_stream_within }
-import ./src/streams { Stream }
+import ./src/streams { Stream, are_joined, drains_enough, is_drawn }
 
 // Why a question about a terrain was refused.
 pub type QueryError =
@@ -139,6 +139,18 @@ export fn Terrain.flow_path(self, start: Cell) -> List<Cell> fails QueryError {
 // The stream network, cut at its junctions. A stream begins where at least `min_area` drains
 // through a cell.
 export fn Terrain.streams(self, min_area: F64) -> List<Stream> fails QueryError {
+  claim succeeds == (min_area >= 0.0)
+  claim if succeeds { are_joined(result, @grid, @flow) }
+  claim if succeeds {
+    every stream in result { stream.is_stretch(@grid, @flow, @counts, min_area) }
+  }
+
+  claim if succeeds {
+    every i in 0..@counts.size {
+      if drains_enough(@grid, @counts, min_area, i) { is_drawn(result, @grid, i) }
+    }
+  }
+
   if not (min_area >= 0.0) { fail :bad_min_area }
   streams.network(@grid, @flow, @counts, @doubts, min_area)
 }

@@ -306,3 +306,14 @@ pub fn Flow.accumulate(self, grid: Grid) -> List<u32> {
   proof all_have_arrived(self, grid)
   counts
 }
+
+// Water that comes to a cell also comes to the one that it drains into.
+pub proof fn drains_further(flow: Flow, grid: Grid, start: Int, index: Int) {
+  require flow.drains(grid),
+    flow.drains_to(grid, start, index),
+    is_land(grid, flow.next(grid, index))
+  decreases flow.rank(start)
+  claim flow.drains_to(grid, start, flow.next(grid, index))
+
+  if start != index { drains_further(flow, grid, flow.next(grid, start), index) }
+}

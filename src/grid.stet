@@ -67,7 +67,7 @@ pub type Grid {
 }
   claim @kinds.size == (@columns + 2) * (@rows + 2) and @kinds.size <= max_indexes
   claim @ground.size == @kinds.size and every height in @ground { not height.is_nan() }
-  claim @cell_size > 0.0 and @cell_size.is_finite()
+  claim @cell_size > 0.0 and @cell_size * @cell_size > 0.0 and (@cell_size * @cell_size).is_finite()
   claim has_margin(@kinds, @columns, @rows)
 
 // Indexes and counts of cells are kept in 32 bits, which halves the memory that they take.
