@@ -3,9 +3,9 @@
 // Lengths are in the unit of the cell size, and areas are in its square.
 
 import ./src/catchment { Catchment }
-import ./src/doubts { Doubts, are_thorough, touches_unknown }
+import ./src/doubts { Coverage, Doubts, are_thorough, touches_unknown }
 import ./src/flood { Flow, are_counted }
-import ./src/grid { Cell, Grid, GridError, given_at, index_at, is_acceptable, is_land }
+import ./src/grid { Cell, Grid, GridError, given_at, index_at, is_acceptable, is_land, is_missing }
 import ./src/snap { Snap, has_stream_within }
 import ./src/streams { Stream, are_joined, drains_enough, is_drawn }
 
@@ -151,6 +151,10 @@ export fn Terrain.streams(self, min_area: F64) -> List<Stream> fails QueryError 
     }
   }
 
+  claim if succeeds {
+    every stream in result { @is_marked(stream.coverage, stream.mouth(@grid)) }
+  }
+
   if not (min_area >= 0.0) { fail :bad_min_area }
   streams.network(@grid, @flow, @counts, @doubts, min_area)
 }
@@ -159,17 +163,10 @@ export fn Terrain.streams(self, min_area: F64) -> List<Stream> fails QueryError 
 export fn Terrain.catchment_at(self, outlet: Cell) -> Catchment fails QueryError {
   claim succeeds == (@grid.contains(outlet) and is_land(@grid, @grid.index_of(outlet)))
   claim if succeeds { result.is_land_above(@grid, @flow, index_at(@grid, outlet)) }
+  claim if succeeds { @is_marked(result.coverage, index_at(@grid, outlet)) }
   claim if succeeds and result.coverage == :complete { @is_enclosed(@grid.index_of(outlet)) }
 
   index = @index_on_map(outlet)
-  prove every start: Int {
-    if touches_unknown(@grid, start) and @flow.drains_to(@grid, start, index) {
-      doubts.has_any(@doubts[index])
-    }
-  } by {
-    doubts.reach_downstream(@doubts, @grid, @flow, start, index)
-  }
-
   Catchment.of(@grid, @flow, index, @doubts[index].coverage())
 }
 
@@ -207,6 +204,14 @@ fn Terrain.index_on_map(self, cell: Cell) -> Int fails QueryError {
   index
 }
 
+// Whether this is the mark for a cell's catchment. Streams and catchments get the same one.
+spec fn Terrain.is_marked(self, coverage: Coverage, outlet: Int) -> Bool {
+  @doubts.get(outlet) is some(own)
+    and coverage == own.coverage()
+    and coverage.is_true_of(@grid, @flow, outlet)
+    and (coverage != :complete or @is_enclosed(outlet))
+}
+
 // No water comes to this cell from one that touches the edge or a gap.
 spec fn Terrain.is_enclosed(self, outlet: Int) -> Bool {
   every start: Int {
@@ -225,4 +230,36 @@ spec fn Terrain.lists_level(self, elevations: [F32], cell: Cell) -> Bool {
     } else {
       elevations[at].is_nan()
     }
+}
+
+// The harm to rule out, in the caller's own terms: a catchment is called complete, though water
+// comes to it from a cell that lacks an elevation, or is beside one that does or beside the edge.
+pub proof fn complete_means_surveyed(
+  columns: Size,
+  rows: Size,
+  cell_size: F64,
+  elevations: [F32],
+  no_data: F32?,
+  outlet: Cell,
+  start: Cell,
+  near: Cell,
+) {
+  require -1 <= near.column - start.column <= 1, -1 <= near.row - start.row <= 1
+  claim if Terrain.new(columns, rows, cell_size, elevations, no_data) returns terrain
+      and terrain.catchment_at(outlet) returns catchment
+      and catchment.coverage == :complete
+      and terrain.flow_path(start) returns path
+      and path.has(outlet) {
+    0 <= near.column < columns
+      and 0 <= near.row < rows
+      and not is_missing(elevations[near.row * columns + near.column], no_data)
+  }
+
+  if Terrain.new(columns, rows, cell_size, elevations, no_data) returns terrain
+      and terrain.grid.contains(start) {
+    if not touches_unknown(terrain.grid, index_at(terrain.grid, start)) {
+      doubts.neighbors_are_surveyed(terrain.grid, start, near)
+      grid.surveyed_was_given(terrain.grid, elevations, no_data, start, near)
+    }
+  }
 }

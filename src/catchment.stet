@@ -4,7 +4,7 @@ part proofs/catchment
 
 import ./doubts { Coverage }
 import ./flood { Flow }
-import ./grid { Cell, Direction, Grid, Kind, exact_area, index_at, is_land, step }
+import ./grid { Cell, Direction, Grid, Kind, exact_area, index_at, is_gap, is_land, step }
 import ./outline { Boundary }
 
 // The land that drains through a cell, with that cell itself.
@@ -63,5 +63,3 @@ pub spec fn Catchment.is_land_above(self, grid: Grid, flow: Flow, outlet: Int) -
     and identical(@area, exact_area(grid, flow.drained_count(grid, outlet)))
     and identical(@gap_area, exact_area(grid, gap_count))
 }
-
-spec fn is_gap(grid: Grid, index: Int) -> Bool { grid.kinds.get(index) == Kind.gap }

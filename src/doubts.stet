@@ -4,9 +4,11 @@
 // out, but unsurveyed ground may block it. The water would then rise, and spill into a catchment
 // that lies well inside the map.
 
+part proofs/doubts
+
 import graph { UnionFind }
 import ./flood { Flow }
-import ./grid { Direction, Grid, is_land, step }
+import ./grid { Cell, Direction, Grid, Kind, index_at, is_gap, is_land, step }
 
 // The reasons why more land may drain to a point than the grid shows. Several can hold at once.
 pub data Doubts {
@@ -23,6 +25,7 @@ pub type Coverage = complete | possibly_incomplete(Doubts)
 
 pub fn Doubts.coverage(self) -> Coverage {
   claim (result != :complete) == has_any(self)
+  claim if result is :possibly_incomplete(why) { why == self }
 
   if self == Doubts {} { :complete } else { :possibly_incomplete(self) }
 }
@@ -41,22 +44,59 @@ spec fn is_surveyed(grid: Grid, index: Int) -> Bool {
   0 <= index < grid.kinds.size and grid.kinds[index] == :surveyed
 }
 
-// Each cell that touches the unknown is in doubt, and so is each that a cell in doubt drains into.
-pub spec fn are_thorough(doubts: [Doubts], grid: Grid, flow: Flow) -> Bool {
-  marks_border(doubts, grid) and every i in 0..doubts.size {
-    if is_land(grid, i) { is_carried(doubts, grid, flow, i) }
+spec fn touches_edge(grid: Grid, index: Int) -> Bool {
+  any way: Direction { not is_land(grid, step(grid, index, way)) }
+}
+
+spec fn touches_gap(grid: Grid, index: Int) -> Bool {
+  is_gap(grid, index) or any way: Direction { is_gap(grid, step(grid, index, way)) }
+}
+
+spec fn is_fed_from_edge(grid: Grid, flow: Flow, outlet: Int) -> Bool {
+  any start in 0..grid.kinds.size {
+    touches_edge(grid, start) and flow.drains_to(grid, start, outlet)
   }
 }
 
-spec fn marks_border(doubts: [Doubts], grid: Grid) -> Bool {
+spec fn is_fed_from_gap(grid: Grid, flow: Flow, outlet: Int) -> Bool {
+  any start in 0..grid.kinds.size {
+    touches_gap(grid, start) and flow.drains_to(grid, start, outlet)
+  }
+}
+
+// A catchment is said to reach the edge or a gap exactly if it does, and a mark always has a
+// reason.
+pub spec fn Coverage.is_true_of(self, grid: Grid, flow: Flow, outlet: Int) -> Bool {
+  match self {
+    :complete =>
+      not is_fed_from_edge(grid, flow, outlet) and not is_fed_from_gap(grid, flow, outlet)
+    :possibly_incomplete(why) => has_any(why) and why.are_true_of(grid, flow, outlet)
+  }
+}
+
+spec fn Doubts.are_true_of(self, grid: Grid, flow: Flow, outlet: Int) -> Bool {
+  @reaches_edge == is_fed_from_edge(grid, flow, outlet)
+    and @reaches_gap == is_fed_from_gap(grid, flow, outlet)
+}
+
+// Each cell has the doubts that are true of its catchment, and passes all that it has downstream.
+pub spec fn are_thorough(doubts: [Doubts], grid: Grid, flow: Flow) -> Bool {
   doubts.size == grid.kinds.size and every i in 0..doubts.size {
-    if is_land(grid, i) and touches_unknown(grid, i) { has_any(doubts[i]) }
+    if is_land(grid, i) {
+      doubts[i].are_true_of(grid, flow, i) and is_carried(doubts, grid, flow, i)
+    }
   }
 }
 
 spec fn is_carried(doubts: [Doubts], grid: Grid, flow: Flow, index: Int) -> Bool {
-  next = step(grid, index, flow.directions[index])
-  if is_land(grid, next) and has_any(doubts[index]) { has_any(doubts[next]) }
+  next = flow.next(grid, index)
+  if is_land(grid, next) { doubts[next].include(doubts[index]) }
+}
+
+spec fn Doubts.include(self, other: Doubts) -> Bool {
+  (@reaches_edge or not other.reaches_edge)
+    and (@reaches_gap or not other.reaches_gap)
+    and (@may_take_overflow or not other.may_take_overflow)
 }
 
 // The doubts about the catchment of each index.
@@ -72,7 +112,7 @@ pub fn find(grid: Grid, flow: Flow) -> List<Doubts> {
 }
 
 fn own_doubts(grid: Grid, index: Int) -> Doubts {
-  claim if is_land(grid, index) and touches_unknown(grid, index) { has_any(result) }
+  claim if is_land(grid, index) { result.are_own(grid, index) }
 
   if not grid.is_on_map(index) { return Doubts {} }
   Doubts {
@@ -159,13 +199,30 @@ fn carry_downstream(grid: Grid, flow: Flow, edit doubts: [Doubts]) {
   proved require flow.drains(grid) and marks_border(doubts, grid)
   claim are_thorough(doubts, grid, flow)
 
+  prove every i in 0..doubts.size {
+    if is_land(grid, i) { flow.drains_to(grid, i, i) }
+  }
+
   for at, index in reverse flow.order {
     invariant every i in 0..doubts.size {
       if is_land(grid, i) and flow.ranks[i] >= at { is_carried(doubts, grid, flow, i) }
     }
 
+    invariant are_founded(doubts, grid, flow)
+
+    proof receiver_is_fed_too(grid, flow, index)
     receiver = flow.receiver(grid, index)
     if grid.is_on_map(receiver) { doubts[receiver] = doubts[receiver].joined(doubts[index]) }
+  }
+
+  prove every i in 0..doubts.size {
+    if is_land(grid, i) { doubts[i].are_true_of(grid, flow, i) }
+  } by {
+    prove every start in 0..doubts.size {
+      if flow.drains_to(grid, start, i) { doubts[i].include(doubts[start]) }
+    } by {
+      reach_downstream(doubts, grid, flow, start, i)
+    }
   }
 }
 
@@ -177,13 +234,13 @@ fn Doubts.joined(self, other: Doubts) -> Doubts {
   }
 }
 
-// Doubt about a cell reaches each cell that its water does.
-pub proof fn reach_downstream(doubts: [Doubts], grid: Grid, flow: Flow, start: Int, outlet: Int) {
-  require flow.drains(grid), are_thorough(doubts, grid, flow), flow.drains_to(grid, start, outlet)
-  decreases flow.rank(start)
-  claim if has_any(doubts[start]) { has_any(doubts[outlet]) }
+// The directions leave out none of the cells around one.
+pub proof fn neighbors_are_surveyed(grid: Grid, cell: Cell, near: Cell) {
+  require -1 <= near.column - cell.column <= 1, -1 <= near.row - cell.row <= 1
+  require not touches_unknown(grid, index_at(grid, cell))
+  claim grid.kinds.get(index_at(grid, near)) == Kind.surveyed
 
-  if start != outlet {
-    reach_downstream(doubts, grid, flow, flow.next(grid, start), outlet)
+  prove near == cell or any way: Direction {
+    way.columns == near.column - cell.column and way.rows == near.row - cell.row
   }
 }

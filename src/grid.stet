@@ -220,6 +220,8 @@ pub spec fn step(grid: Grid, index: Int, way: Direction) -> Int {
   index + way.rows * (grid.columns + 2) + way.columns
 }
 
+pub spec fn is_gap(grid: Grid, index: Int) -> Bool { is_kind(grid.kinds, index, :gap) }
+
 spec fn beside(index: Int, way: Direction, stride: Int) -> Int {
   index + way.rows * stride + way.columns
 }
@@ -334,4 +336,22 @@ spec fn is_enclosed(kinds: [Kind], stride: Int, patch: Set<Int>) -> Bool {
       patch.has(beside(i, way, stride)) or is_kind(kinds, beside(i, way, stride), :surveyed)
     }
   }
+}
+
+// A surveyed cell beside one of the caller's is the caller's too, and was given an elevation.
+pub proof fn surveyed_was_given(
+  grid: Grid,
+  elevations: [F32],
+  no_data: F32?,
+  cell: Cell,
+  near: Cell,
+) {
+  require grid.shows(elevations, no_data), grid.contains(cell)
+  require -1 <= near.column - cell.column <= 1, -1 <= near.row - cell.row <= 1
+  require grid.kinds.get(index_at(grid, near)) == Kind.surveyed
+
+  spec at = near.row * grid.columns + near.column
+  claim grid.contains(near)
+    and 0 <= at < elevations.size
+    and not is_missing(elevations[at], no_data)
 }
