@@ -62,4 +62,14 @@ pub spec fn Catchment.is_land_above(self, grid: Grid, flow: Flow, outlet: Int) -
     and index_at(grid, @outlet) == outlet
     and identical(@area, exact_area(grid, flow.drained_count(grid, outlet)))
     and identical(@gap_area, exact_area(grid, gap_count))
+    and any cells: List<Cell> {
+      are_above(cells, grid, flow, outlet) and @boundary.goes_round(cells)
+    }
+}
+
+// Whether these are just the cells that drain to `outlet`.
+spec fn are_above(cells: [Cell], grid: Grid, flow: Flow, outlet: Int) -> Bool {
+  (every cell in cells { grid.contains(cell) }) and every start in 0..grid.kinds.size {
+    cells.count(cell => index_at(grid, cell) == start) == Int(flow.drains_to(grid, start, outlet))
+  }
 }

@@ -1,5 +1,7 @@
 // Traces the boundary of a set of cells, along the cells' sides.
 
+part proofs/outline
+
 import ./grid { Cell }
 
 // A corner of a cell. The cell at column c and row r lies between x = c and c + 1, and between y =
@@ -22,31 +24,61 @@ type State = outside | inside | top_traced
 // The cells have to be joined to each other, by their sides or their corners.
 pub fn trace(cells: [Cell]) -> Boundary {
   require not cells.is_empty()
+  claim result.goes_round(cells)
 
   // Each ring runs along the top of some cell, and the first that a scan meets is the outer one.
   var mask = Mask.of(cells), rings = List<List<Corner>>()
+  spec frame = mask
   for y in mask.top..mask.top + mask.rows {
+    invariant mask.has_frame(frame) and mask.is_tracing(cells, rings) and are_whole(cells, rings)
+    invariant are_tops_traced(cells, rings, mask.left, y)
+
     for x in mask.left..mask.left + mask.columns {
+      invariant mask.has_frame(frame) and mask.is_tracing(cells, rings) and are_whole(cells, rings)
+      invariant are_tops_traced(cells, rings, x, y)
+
       if mask.states[mask.position(x, y)] == :inside and not mask.has(x, y - 1) {
-        rings.push(mask.trace_ring(Corner { x, y }))
+        rings.push(mask.trace_ring(Corner { x, y }, proof_only(cells), proof_only(rings)))
       }
     }
   }
 
+  prove every side: Side { passes(rings, side) == Int(side.is_edge_of(cells)) } by {
+    if side.is_edge_of(cells) { leads_to_a_top(mask, cells, rings, side) }
+  }
+
+  spec all = rings
   outline = rings.remove(0)
+  prove [outline] + rings == all
   Boundary { outline, holes: rings }
 }
 
 fn Mask.of(cells: [Cell]) -> Mask {
+  claim result.is_tracing(cells, [])
+
   var left = cells[0].column, right = left, top = cells[0].row, bottom = top
-  for cell in cells {
+  for at, cell in cells {
+    invariant left <= right and top <= bottom
+    invariant every done in cells[..at] {
+      left <= done.column <= right and top <= done.row <= bottom
+    }
+
     (left, right) = (min(left, cell.column), max(right, cell.column))
     (top, bottom) = (min(top, cell.row), max(bottom, cell.row))
   }
 
   (columns, rows) = (right - left + 1, bottom - top + 1)
   var mask = Mask { left, top, columns, rows, states: List.filled(columns * rows, State.outside) }
-  for cell in cells { mask.states[mask.position(cell.column, cell.row)] = :inside }
+  for at, cell in cells {
+    invariant every spot: Spot {
+      mask.state_at(spot.x, spot.y)
+        == if holds(cells[..at], spot.x, spot.y) { State.inside } else { State.outside }
+    }
+
+    proof positions_differ(mask, cell.column, cell.row)
+    mask.states[mask.position(cell.column, cell.row)] = :inside
+  }
+
   mask
 }
 
@@ -62,9 +94,30 @@ fn Mask.has_ahead_right(self, at: Corner, dx: Int, dy: Int) -> Bool {
 }
 
 // Sets off east with the inside on the right, and walks until it's about to repeat that first step.
-fn Mask.trace_ring(edit self, start: Corner) -> List<Corner> {
+fn Mask.trace_ring(
+  edit self,
+  start: Corner,
+  cells: ProofOnly<List<Cell>>,
+  earlier: ProofOnly<List<List<Corner>>>,
+) -> List<Corner> {
+  spec first = Side { x: start.x, y: start.y, dx: 1, dy: 0 }
+  proved require @is_tracing(cells, earlier) and are_whole(cells, earlier)
+  proved require first.is_edge_of(cells) and passes(earlier, first) == 0
+  proved require are_tops_traced(cells, earlier, start.x, start.y)
+  claim @has_frame(old self)
+    and @is_tracing(cells, earlier + [result])
+    and are_whole(cells, earlier + [result])
+  claim ring_passes(result, first) == 1
+
   var ring: List<Corner> = [start], at = start, dx = 1, dy = 0
   loop {
+    invariant @has_frame(old self) and @shows(cells)
+    invariant @is_walking(cells, earlier, ring, start, at, dx, dy)
+
+    spec here = Side { x: at.x, y: at.y, dx, dy }
+    spec (ring_before, at_before) = (ring, at)
+    proof positions_differ(self, at.x, at.y)
+    proof follows_one_side(cells, here)
     if dx == 1 { @states[@position(at.x, at.y)] = :top_traced }
     at = Corner { x: at.x + dx, y: at.y + dy }
 
@@ -77,6 +130,77 @@ fn Mask.trace_ring(edit self, start: Corner) -> List<Corner> {
       ring.push(at)
     }
 
-    if at == start and dx == 1 { return ring }
+    prove Side { x: at.x, y: at.y, dx, dy } == here.following(cells)
+    prove every side: Side {
+      walked(earlier, ring, at, side)
+        == walked(earlier, ring_before, at_before, side) + Int(side == here)
+    }
+
+    if at == start and dx == 1 {
+      // It came back by a turn, since the scan has already passed the top of the cell to the west.
+      prove here != Spot { x: start.x - 1, y: start.y }.top()
+      prove ring[ring.size - 1] == start
+      prove every side: Side {
+        passes(earlier + [ring], side) == walked(earlier, ring, at, side)
+      }
+
+      return ring
+    }
+  }
+}
+
+// One side of a cell, as a step from the corner (x, y).
+pub spec data Side { x: Int, y: Int, dx: Int, dy: Int }
+
+// The rings are closed, and run along the sides of cells. They pass once along each side that has
+// one of `cells` on its right and none on its left, and along no other.
+pub spec fn Boundary.goes_round(self, cells: [Cell]) -> Bool {
+  rings = [@outline] + @holes
+  (every ring in rings { is_closed(ring) })
+    and every side: Side { passes(rings, side) == Int(side.is_edge_of(cells)) }
+}
+
+spec fn is_closed(ring: [Corner]) -> Bool { is_square(ring) and ring[0] == ring[ring.size - 1] }
+
+spec fn is_square(ring: [Corner]) -> Bool {
+  ring.size > 0
+    and every i in 1..ring.size { ring[i - 1].x == ring[i].x or ring[i - 1].y == ring[i].y }
+}
+
+spec fn Side.is_edge_of(self, cells: [Cell]) -> Bool {
+  match (@dx, @dy) {
+    (1, 0) => holds(cells, @x, @y) and not holds(cells, @x, @y - 1)
+    (0, 1) => holds(cells, @x - 1, @y) and not holds(cells, @x, @y)
+    (-1, 0) => holds(cells, @x - 1, @y - 1) and not holds(cells, @x - 1, @y)
+    (0, -1) => holds(cells, @x, @y - 1) and not holds(cells, @x - 1, @y - 1)
+    else => false
+  }
+}
+
+spec fn holds(cells: [Cell], x: Int, y: Int) -> Bool {
+  any cell in cells { cell.column == x and cell.row == y }
+}
+
+spec fn passes(rings: [List<Corner>], side: Side) -> Int {
+  claim result >= 0
+
+  rings.sum(ring => ring_passes(ring, side))
+}
+
+spec fn ring_passes(ring: [Corner], side: Side) -> Int {
+  claim result >= 0
+
+  if ring.size < 2 { return 0 }
+  ring_passes(ring[..ring.size - 1], side)
+    + Int(side.lies_between(ring[ring.size - 2], ring[ring.size - 1]))
+}
+
+spec fn Side.lies_between(self, from: Corner, to: Corner) -> Bool {
+  match (@dx, @dy) {
+    (1, 0) => from.y == @y and to.y == @y and from.x <= @x < to.x
+    (0, 1) => from.x == @x and to.x == @x and from.y <= @y < to.y
+    (-1, 0) => from.y == @y and to.y == @y and to.x < @x <= from.x
+    (0, -1) => from.x == @x and to.x == @x and to.y < @y <= from.y
+    else => false
   }
 }

@@ -58,11 +58,7 @@ proof fn follows_one_step(grid: Grid, flow: Flow, start: Int, index: Int, done: 
 
 // A list that has each cell of a catchment once is as long as the catchment is large.
 proof fn cells_add_up(grid: Grid, flow: Flow, cells: [Cell], outlet: Int, end: Int) {
-  require 0 <= end <= grid.kinds.size,
-    every start in 0..grid.kinds.size {
-      cells.count(cell => index_at(grid, cell) == start) == Int(flow.drains_to(grid, start, outlet))
-    }
-
+  require 0 <= end <= grid.kinds.size, are_above(cells, grid, flow, outlet)
   claim cells.count(cell => 0 <= index_at(grid, cell) < end)
     == range_list(0, end).count(start => flow.drains_to(grid, start, outlet))
   claim cells.count(cell => index_at(grid, cell) < end and is_gap(grid, index_at(grid, cell)))
