@@ -65,12 +65,8 @@ export fn Terrain.filled_elevations(self) -> List<F32> {
   var elevations = List<F32>()
   for row in 0..@grid.rows {
     invariant elevations.size == row * @grid.columns
-    invariant every cell: Cell {
-      if @grid.contains(cell) and cell.row < row { @lists_level(elevations, cell) }
-    }
 
     for column in 0..@grid.columns {
-      invariant elevations.size == row * @grid.columns + column
       invariant every cell: Cell {
         if @grid.contains(cell) and (cell.row < row or cell.row == row and cell.column < column) {
           @lists_level(elevations, cell)
@@ -113,7 +109,6 @@ export fn Terrain.flow_path(self, start: Cell) -> List<Cell> fails QueryError {
   while @grid.is_on_map(index) {
     invariant path.size + (if is_land(@grid, index) { @flow.ranks[index] + 1 } else { 0 })
       <= @flow.order.size
-    invariant @flow.leads_along(@grid, path)
     invariant if path.last() is some(last) {
       path[0] == start and index == @flow.next(@grid, index_at(@grid, last))
     } else {

@@ -199,10 +199,6 @@ fn carry_downstream(grid: Grid, flow: Flow, edit doubts: [Doubts]) {
   proved require flow.drains(grid) and marks_border(doubts, grid)
   claim are_thorough(doubts, grid, flow)
 
-  prove every i in 0..doubts.size {
-    if is_land(grid, i) { flow.drains_to(grid, i, i) }
-  }
-
   for at, index in reverse flow.order {
     invariant every i in 0..doubts.size {
       if is_land(grid, i) and flow.ranks[i] >= at { is_carried(doubts, grid, flow, i) }
@@ -239,8 +235,4 @@ pub proof fn neighbors_are_surveyed(grid: Grid, cell: Cell, near: Cell) {
   require -1 <= near.column - cell.column <= 1, -1 <= near.row - cell.row <= 1
   require not touches_unknown(grid, index_at(grid, cell))
   claim grid.kinds.get(index_at(grid, near)) == Kind.surveyed
-
-  prove near == cell or any way: Direction {
-    way.columns == near.column - cell.column and way.rows == near.row - cell.row
-  }
 }

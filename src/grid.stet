@@ -105,7 +105,6 @@ pub fn Grid.new(columns: Size, rows: Size, cell_size: F64, elevations: [F32], no
     for column in 0..columns {
       invariant is_read_to(kinds, ground, columns, rows, elevations, no_data, row, column)
 
-      proof places_are_distinct(columns, rows, column, row)
       elevation = elevations[row * columns + column]
       index = (row + 1) * stride + column + 1
       if elevation.is_nan() or no_data == elevation {

@@ -47,9 +47,7 @@ pub fn trace(cells: [Cell]) -> Boundary {
     if side.is_edge_of(cells) { leads_to_a_top(mask, cells, rings, side) }
   }
 
-  spec all = rings
   outline = rings.remove(0)
-  prove [outline] + rings == all
   Boundary { outline, holes: rings }
 }
 

@@ -76,12 +76,6 @@ fn nearest_stream(grid: Grid, counts: [u32], min_area: F64, point: Cell, reach: 
         and to.row < row
     }
 
-    invariant every other: Cell {
-      if other.row < row and is_choice(grid, counts, min_area, point, reach, other) {
-        best is some(to) and is_no_worse(grid, counts, point, to, other)
-      }
-    }
-
     for column in max(point.column - reach, 0)..min(point.column + reach + 1, grid.columns) {
       invariant if best is some(to) {
         is_choice(grid, counts, min_area, point, reach, to)

@@ -95,7 +95,6 @@ fn stretch_from(
 
   var cells: List<Cell> = [grid.cell_at(start)], last = start, next = flow.receiver(grid, start)
   while grid.is_on_map(next) {
-    invariant cells.size > 0 and flow.leads_along(grid, cells) and index_at(grid, cells[0]) == start
     invariant index_at(grid, cells[cells.size - 1]) == last and next == flow.next(grid, last)
 
     cells.push(grid.cell_at(next))

@@ -41,16 +41,6 @@ spec fn is_read_to(
     }
 }
 
-proof fn places_are_distinct(columns: Int, rows: Int, column: Int, row: Int) {
-  require 0 <= column < columns, 0 <= row < rows
-  claim is_inside(columns, rows, place(columns, column, row))
-  claim every c: Int, r: Int {
-    if 0 <= c < columns and (r < row or r == row and c < column) {
-      place(columns, c, r) < place(columns, column, row)
-    }
-  }
-}
-
 spec fn only_opens_gaps(before: [Kind], after: [Kind]) -> Bool {
   before.size == after.size and every i in 0..after.size {
     after[i] == before[i] or before[i] == :gap and after[i] == :off_map

@@ -138,11 +138,7 @@ proof fn leads_to_a_top(mask: Mask, cells: [Cell], rings: [List<Corner>], side: 
   )
   claim passes(rings, side) == 1
 
-  follows_one_side(cells, side)
-  mask_holds(mask, cells, side.x, side.y)
-  mask_holds(mask, cells, side.x - 1, side.y)
   mask_holds(mask, cells, side.x, side.y - 1)
-  mask_holds(mask, cells, side.x - 1, side.y - 1)
   if side.dx != 1 {
     leads_to_a_top(mask, cells, rings, side.following(cells))
   } else {
@@ -153,7 +149,4 @@ proof fn leads_to_a_top(mask: Mask, cells: [Cell], rings: [List<Corner>], side: 
 proof fn mask_holds(mask: Mask, cells: [Cell], x: Int, y: Int) {
   require mask.shows(cells)
   claim (mask.state_at(x, y) != :outside) == holds(cells, x, y)
-
-  spec spot = Spot { x, y }
-  prove (mask.state_at(spot.x, spot.y) != :outside) == holds(cells, spot.x, spot.y)
 }

@@ -34,14 +34,7 @@ proof fn side_is_reached(side: Int, square: Int, most_cells: F64, limit: Int) {
     F64(square) <= most_cells * most_cells
   claim side <= most_cells.ceil().to_int_clamped(0, limit)
 
-  if most_cells <= 1e10 { root_is_near(side, square, most_cells) }
   ceiling_reaches(side, most_cells, limit)
-}
-
-proof fn root_is_near(side: Int, square: Int, most_cells: F64) {
-  require 0 <= side <= 1 << 33, side * side <= square < 1 << 63
-  require 0.0 <= most_cells <= 1e10, F64(square) <= most_cells * most_cells
-  claim F64(side) - 0.5 <= most_cells
 }
 
 proof fn ceiling_reaches(side: Int, most_cells: F64, limit: Int) {

@@ -73,7 +73,6 @@ proof fn network_is_whole(
       }
     } by {
       if stream.flows_into is some(position) {
-        prove starts.entry_list()[position].key == flow.next(grid, stream.mouth(grid))
         index_names_one_cell(grid, streams[position].cells[0], stream.cells[stream.cells.size - 1])
       }
     }
@@ -155,40 +154,14 @@ proof fn is_reached_from_a_start(
   decreases flow.order.size - flow.rank(index)
   claim is_drawn(streams, grid, index)
 
-  if starts.get(index) is some(position) {
-    prove index_at(grid, streams[position].cells[0]) == index
-  } else {
+  // A stretch stops only at a start, so it carries on into any other cell that it feeds.
+  if not starts.has(index) {
     prove every way: Direction {
       if feeds(grid, flow, counts, min_area, step(grid, index, way), index) {
         is_drawn(streams, grid, index)
       }
     } by {
       is_reached_from_a_start(streams, grid, flow, counts, min_area, starts, step(grid, index, way))
-      carries_on(streams, grid, flow, counts, starts, step(grid, index, way))
-    }
-  }
-}
-
-proof fn carries_on(
-  streams: [Stream],
-  grid: Grid,
-  flow: Flow,
-  counts: [u32],
-  starts: Map<Int, Size>,
-  index: Int,
-) {
-  spec next = flow.next(grid, index)
-
-  require run_from_starts(streams, grid, flow, counts, starts), is_drawn(streams, grid, index)
-  require is_land(grid, next), not starts.has(next)
-
-  claim is_drawn(streams, grid, next)
-
-  prove every stream in streams {
-    every k in 0..stream.own_count() {
-      if index_at(grid, stream.cells[k]) == index {
-        k + 1 < stream.own_count() and index_at(grid, stream.cells[k + 1]) == next
-      }
     }
   }
 }
