@@ -77,6 +77,88 @@ test "so is a far outlet of that flat, which only drains cells near to it" {
   expect doubts_at(picture, 10, 4) == Doubts { may_take_overflow: true }
 }
 
+// Two surveyed neighbors whose water first meets missing data at different cells, their `exits`.
+data Pass { sides: [Int; 2], exits: [Int; 2], level: F32 }
+
+fn plain_passes(grid: Grid, flow: Flow) -> List<Pass> {
+  exits = List.filled_by(grid.size(), start => {
+    var index = start
+    while grid.kinds[index] == :surveyed and grid.kinds[flow.receiver(grid, index)] == :surveyed {
+      index = flow.receiver(grid, index)
+    }
+
+    index
+  })
+
+  var passes = List<Pass>()
+  for a in 0..grid.size() {
+    for b in Direction.all.map(way => grid.neighbor(a, way)) {
+      if grid.kinds[a] == :surveyed and grid.kinds[b] == :surveyed and exits[a] != exits[b] {
+        level = max(flow.levels[a], flow.levels[b])
+        passes.push(Pass { sides: [a, b], exits: [exits[a], exits[b]], level })
+      }
+    }
+  }
+
+  passes
+}
+
+// Whether water could get from one side of a pass to the other by lower passes alone.
+fn has_lower_way(passes: [Pass], pass: Pass) -> Bool {
+  var flooded = Set.of([pass.exits[0]])
+  loop {
+    before = flooded.size
+    for other in passes {
+      if other.level < pass.level and flooded.has(other.exits[0]) { flooded.add(other.exits[1]) }
+    }
+
+    if flooded.size == before { return flooded.has(pass.exits[1]) }
+  }
+}
+
+// Marks the lowest passes, then each flat that's in doubt, and then all that lies downstream.
+fn plain_overflows(grid: Grid, flow: Flow) -> List<Bool> {
+  var marks = List.filled(grid.size(), false)
+  passes = plain_passes(grid, flow)
+  for pass in passes {
+    if not has_lower_way(passes, pass) { marks[pass.sides[0]] = true }
+  }
+
+  loop {
+    before = copy marks
+    for index in flow.order {
+      around = Direction.all.map(way => grid.neighbor(index, way))
+      land = around.filter(other => grid.is_on_map(other))
+      is_exposed = (around + [Int(index)]).any(other => grid.kinds[other] != :surveyed)
+      if (marks[index] or is_exposed)
+          and land.all(other => flow.levels[other] >= flow.levels[index]) {
+        for other in land {
+          if flow.levels[other] == flow.levels[index] { marks[other] = true }
+        }
+      }
+    }
+
+    if marks == before { break }
+  }
+
+  for start in flow.order {
+    var index = Int(start)
+    while marks[start] and grid.is_on_map(index) {
+      marks[index] = true
+      index = flow.receiver(grid, index)
+    }
+  }
+
+  marks
+}
+
+// The test that extends the survey seldom sees a mark that's missing, and never one too many.
+test "the overflow mark is just where a plain search puts it" (landscape: Landscape, seed: Int) {
+  grid = surveys.generated(landscape, seed, 12).grid()
+  flow = Flow.new(grid)
+  expect find(grid, flow).map(doubts => doubts.may_take_overflow) == plain_overflows(grid, flow)
+}
+
 // Adds `margin` cells of land all round, and surveys the gaps. The new elevations are drawn from
 // the old ones, and some are walls and chasms.
 fn extended(survey: Survey, margin: Int, seed: Int) -> Survey {

@@ -163,6 +163,16 @@ test "water on a slope takes the first of the steepest ways" (landscape: Landsca
   }
 }
 
+test "a pit with two equal outlets spills at the first, row by row" {
+  expect arrows("""
+    99999
+    52225
+    99999
+    """)
+      .lines()[1]
+    == "←←←←→"
+}
+
 test "in a pit behind a road, water follows the drowned creek bed" {
   rows = arrows("""
     9999999
