@@ -172,6 +172,10 @@ pub fn Grid.size(self) -> Size { @kinds.size }
 pub fn Grid.area_of(self, cell_count: Int) -> F64 { F64(cell_count) * (@cell_size * @cell_size) }
 
 pub fn Grid.contains(self, cell: Cell) -> Bool {
+  // Many claims call this, so it's held to the caller's bounds here.
+  claim result
+    == not (min(cell.column, cell.row) < 0 or cell.column >= @columns or cell.row >= @rows)
+
   0 <= cell.column < @columns and 0 <= cell.row < @rows
 }
 
@@ -271,7 +275,8 @@ pub spec fn is_acceptable(
     and every elevation in elevations { is_missing(elevation, no_data) or elevation.is_finite() }
 }
 
-// A cell is surveyed exactly if the caller gave it an elevation, and then that's its ground.
+// A cell is surveyed exactly if the caller gave it an elevation, and then that's its ground. Any
+// other is bottomless.
 pub spec fn Grid.shows(self, elevations: [F32], no_data: F32?) -> Bool {
   every column: Int, row: Int {
     if 0 <= column < @columns and 0 <= row < @rows {
@@ -302,7 +307,7 @@ spec fn is_read(
     and index < ground.size
     and 0 <= at < elevations.size
     and if is_missing(elevations[at], no_data) {
-      kinds[index] != :surveyed
+      kinds[index] != :surveyed and ground[index] == -F32.infinity()
     } else {
       kinds[index] == :surveyed and ground[index] == elevations[at]
     }

@@ -14,6 +14,9 @@ spec fn is_read_to(
   end_column: Int,
 ) -> Bool {
   has_margin(kinds, columns, rows)
+    and (every i in 0..ground.size {
+      i < place(columns, end_column, end_row) or ground[i] == -F32.infinity()
+    })
     and (every height in ground { not height.is_nan() })
     and (every i in 0..kinds.size {
       if i < place(columns, end_column, end_row) and is_inside(columns, rows, i) {
