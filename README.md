@@ -77,20 +77,40 @@ larger grid takes under a second.
 
 ## What's proved, and what's tested
 Proved, for every grid:
-- The flood comes to an end, and in any terrain that it makes, water from every cell on the map leaves
-  the map. `flow_path` always finishes, and only refuses a cell that's not on the map.
-- `catchment_at` and `catchment_near` never call a catchment complete if water comes to it from a cell
-  that touches the edge or a gap. Reading which cells are missing, and the mark on a stream, are only tested.
-- The search for a stream takes the nearest stream cell in the square that it's given, and the one that
-  drains least in a tie. Turning the radius into that square, and which cells are streams, are only tested.
+- **The grid.** It's refused exactly if it's empty, too large or the wrong length, or has a bad cell size
+  or an infinite elevation. Each cell has the elevation that you gave it. Missing data is a
+  gap if land encloses it, and otherwise is off the map.
+- **Water.** The flood comes to an end, and water from every cell on the map leaves the map. It never
+  climbs on the filled ground, and each pit is filled exactly to where it spills. `flow_path` always
+  finishes, and only refuses a cell that's not on the map. Which way down water takes is only tested.
+- **Catchments.** The area is that of just the cells whose `flow_path` passes the outlet, each counted
+  once, and `gap_area` is that of the gaps among them. The boundary's rings are closed, and pass once
+  along each side between one of those cells and any other, and nowhere else. That the outer ring is the
+  `outline`, and that a ring lists only its turns, are only tested.
+- **Streams.** They hold every cell that drains `min_area`, and no other. Each follows the flow, ends on
+  the first cell of the one that it flows into or else at the border, and has the area that drains to it.
+  That they're cut just at junctions, with no cell in two of them but a junction, is only tested.
+- **Snapping.** `catchment_near` moves a point to the nearest stream cell on the map, and in a tie to the
+  one that drains least. That cell is within the radius, the distance is the one reported, and the
+  catchment is that cell's. A sound question is refused only if no stream is within the radius.
+- **The mark.** A catchment or a stream is never called complete if water comes to it from a cell that
+  touches the edge or a gap, and `reaches_edge` and `reaches_gap` are set exactly if that's so. A stream has
+  the same mark as the catchment of its last cell above the junction. `may_take_overflow` is only tested.
+
+Areas and distances there are floats, so they're right up to rounding. NOTES.md says how much of it
+`min_area` and `radius` allow for.
 
 Tested, on drawn and generated land:
-- Pits are filled exactly to where they spill, and water never climbs.
-- Areas, boundaries, streams and snaps agree with following a drop from each cell.
-- Surveying more land, with walls and chasms in it, adds nothing to a complete catchment, unless a lake
-  rises to the point itself. This is what checks the overflow mark.
-- A catchment that's well inside the data is called complete.
-- Bad input is refused, and the calls work from Rust, on several threads and on 4 million cells.
+- Water takes the steepest way down a slope, and a shortest way across a dead flat. That it follows the
+  drowned bed of a pit is tested on one drawn pit.
+- Surveying more land, with walls and chasms in it, leaves a complete catchment with the same cells,
+  unless a lake rises to the point itself. The overflow mark also agrees with a slow, plain search.
+- Filled heights, areas, boundaries, streams and snaps agree with plain versions, such as following a
+  drop from each cell.
+- Streams and snaps are the same at decimal cell sizes from 0.000001 to 999.
+- A refusal gives the right reason, and the calls work from Rust, on several threads and on 4 million
+  cells. No proof covers the crate's Rust side, or the demo.
 
-Outside `flow_path`, indexes and arithmetic are checked at run time where they aren't proved. A slip there
-would end the call with an error, and not your program.
+Apart from the flood's ending and `flow_path`, the proofs are about calls that return. Elsewhere, indexes
+and arithmetic are checked at run time where they aren't proved. A slip there would end the call with an
+error, and not your program.
