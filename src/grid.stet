@@ -103,6 +103,7 @@ pub fn Grid.new(columns: Size, rows: Size, cell_size: F64, elevations: [F32], no
     invariant is_read_to(kinds, ground, columns, rows, elevations, no_data, row, 0)
 
     for column in 0..columns {
+      // Each cell has a place of its own, so reading one leaves the earlier ones alone.
       invariant is_read_to(kinds, ground, columns, rows, elevations, no_data, row, column)
 
       elevation = elevations[row * columns + column]

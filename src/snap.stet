@@ -54,6 +54,18 @@ pub fn to_stream(grid: Grid, counts: [u32], min_area: F64, point: Cell, radius: 
     floats_keep_order(separation(point, other), separation(point, to))
   }
 
+  // So the best in the square is the best on the map.
+  prove every other: Cell {
+    if grid.contains(other) and drains_enough(grid, counts, min_area, index_at(grid, other)) {
+      is_no_worse(grid, counts, point, to, other)
+    }
+  } by {
+    cases is_in_square(point, reach, other)
+  }
+
+  // The code's distance is the one that the claim gives.
+  prove square == float_separation(point, to) by { separation_fits(grid, point, to) }
+
   Snap { from: point, to, distance: min(square.sqrt() * grid.cell_size, radius) }
 }
 

@@ -138,15 +138,9 @@ proof fn leads_to_a_top(mask: Mask, cells: [Cell], rings: [List<Corner>], side: 
   )
   claim passes(rings, side) == 1
 
-  mask_holds(mask, cells, side.x, side.y - 1)
   if side.dx != 1 {
     leads_to_a_top(mask, cells, rings, side.following(cells))
   } else {
     prove Spot { x: side.x, y: side.y }.top() == side
   }
-}
-
-proof fn mask_holds(mask: Mask, cells: [Cell], x: Int, y: Int) {
-  require mask.shows(cells)
-  claim (mask.state_at(x, y) != :outside) == holds(cells, x, y)
 }
