@@ -103,6 +103,22 @@ test "a river keeps its catchment across a gap, and the gap's area is given" {
   expect terrain.catchment_at(at(9, 0)) fails :outside_grid(_)
 }
 
+test "a culvert drains the valley behind its road, though the road is lowest to one side" {
+  terrain = drawn("""
+    zzzzzzzzzzz
+    zjgda7adgjz
+    zifc969cfiz
+    zheb858behz
+    zgda747adgz
+    zzzzzzzzzkz
+    00000000000
+    """)
+
+  // Of the 55 cells above the road, only the five between the inlet and the way out pass it by.
+  (moved, catchment) = terrain.catchment_near(at(5, 5), 400.0, 10.0)
+  expect moved.to == at(5, 4) and catchment.area == 5000.0
+}
+
 // Counts the sides of a ring that lie to the east of the middle of a cell.
 fn crossings(ring: [Corner], cell: Cell) -> Int {
   var count = 0
