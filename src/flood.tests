@@ -1,3 +1,4 @@
+import random
 import ./grid { Cell }
 import ./surveys { Landscape, Survey }
 
@@ -132,20 +133,22 @@ test "water crosses each dead flat by a shortest way" (landscape: Landscape, see
   }
 }
 
+// The order that settles a tie between slopes.
+const ways: List<Direction> = [
+  :east,
+  :south,
+  :west,
+  :north,
+  :south_east,
+  :south_west,
+  :north_west,
+  :north_east,
+]
+
 test "water on a slope takes the first of the steepest ways" (landscape: Landscape, seed: Int) {
   grid = surveys.generated(landscape, seed, 14).grid()
   flow = Flow.new(grid)
   levels = plain_levels(grid)
-  ways: List<Direction> = [
-    :east,
-    :south,
-    :west,
-    :north,
-    :south_east,
-    :south_west,
-    :north_west,
-    :north_east,
-  ]
   for index in flow.order {
     lower = ways
       .map(way => grid.neighbor(index, way))
@@ -185,6 +188,65 @@ test "in a pit behind a road, water follows the drowned creek bed" {
     .map(line => line.char_list())
   bed = [rows[3][1], rows[2][1], rows[1][2], rows[1][3], rows[1][4], rows[2][5]]
   expect bed == ['↑', '↗', '→', '→', '↘', '→']
+}
+
+test "in a pit, water runs down the real ground, except on its way out" (
+  landscape: Landscape,
+  seed: Int,
+) {
+  grid = surveys.generated(landscape, seed, 20).grid()
+  flow = Flow.new(grid)
+  levels = plain_levels(grid)
+  for index in flow.order {
+    around = ways.map(way => grid.neighbor(index, way))
+    if around.any(neighbor => levels[neighbor] < levels[index]) { continue }
+
+    // A cell is on a way out if water climbs to it.
+    lower = around.filter(neighbor => grid.ground[neighbor] < grid.ground[index])
+    if lower.any(neighbor => flow.receiver(grid, neighbor) == index) { continue }
+
+    steepest = lower.filter(neighbor => grid.kinds[neighbor] == :surveyed).min_by(neighbor => {
+      (F64(grid.ground[neighbor]) - F64(grid.ground[index]))
+        / F64(F32(step_length(grid, index, neighbor)))
+    })
+
+    if steepest is some(neighbor) { expect flow.receiver(grid, index) == neighbor }
+  }
+}
+
+// The heights are rounded to `unit`, as a survey's often are, which cuts the valley into terraces.
+test "a road across a valley changes no flow further up it" (seed: Int) {
+  (side, road_row) = (44, 42)
+  var rng = random.new(seed)
+  unit = if rng.chance(0.5) { 0.001 } else { 1.0 }
+  (creek, sag) = (rng.below(side), rng.below(side))
+  (bank, fall) = (0.2 + 0.4 * rng.float(), 0.2 + 0.4 * rng.float())
+
+  // The road is lower than the head of the valley, or the pool would spill out over that.
+  crest = 32.0 * fall * rng.float()
+  camber = if rng.chance(0.5) { 0.0 } else { 0.1 * fall * rng.float() }
+
+  rounded = List.filled_by(side * side, i => {
+    height = bank * F64((i % side - creek).abs()) + fall * F64(road_row - i / side)
+    F32((height / unit).floor() * unit)
+  })
+
+  var dammed = copy rounded
+  for column in 0..side {
+    road = F32(((crest + camber * F64((column - sag).abs())) / unit).floor() * unit)
+    dammed[road_row * side + column] = max(road, rounded[road_row * side + column])
+  }
+
+  grid = Grid.new(side, side, 1.0, rounded, none)
+  (before, after) = (Flow.new(grid), Flow.new(Grid.new(side, side, 1.0, dammed, none)))
+
+  // The way out runs along the foot of the road, and can take in the terraces that it crosses.
+  for row in 0..road_row - 15 {
+    for column in 0..side {
+      index = grid.index_of(Cell { column, row })
+      expect after.directions[index] == before.directions[index]
+    }
+  }
 }
 
 test "a river crosses an enclosed gap, and ends at one that reaches the edge" {
