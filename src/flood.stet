@@ -65,9 +65,9 @@ pub spec fn Flow.is_held(self, grid: Grid, i: Int, neighbor: Int) -> Bool {
 // A cell that the flood has reached. `distance` is how far its water has to go over level ground.
 data Candidate { ground: F32, distance: F32, index: u32 }
 
-// Going by the ground makes water in a filled pit follow the drowned bed, and going by distance
-// makes it take the shortest way over a dead flat. The index settles ties in a way that doesn't
-// depend on the rest of the map.
+// Going by the ground takes the flood to the bottom of a pit before its sides, and going by
+// distance makes water take the shortest way over a dead flat. The index settles ties in a way that
+// doesn't depend on the rest of the map.
 fn is_before(a: Candidate, b: Candidate) -> Bool {
   if a.ground != b.ground { return a.ground < b.ground }
   if a.distance != b.distance { return a.distance < b.distance }
@@ -83,6 +83,8 @@ type Flood {
   // The shortest distance that each reached cell has been offered.
   distances: List<F32>,
   candidates: Heap<Candidate>,
+  // The distance of the last dry cell that was taken, which in a pit is the one where it spills.
+  spill_distance: F32 = 0.0,
 }
 
 pub fn Flow.new(grid: Grid) -> Flow {
@@ -168,6 +170,7 @@ fn Flood.take_cell(edit self, grid: Grid, index: u32) {
   claim @is_sound(grid)
   claim @is_filling(grid) and @water() == @flow.levels[index]
   claim identical(@candidates, old @candidates) and identical(@distances, old @distances)
+  claim identical(@spill_distance, old @spill_distance)
   claim @stages[index] == :taken
   claim every i in 0..@stages.size { i == index or @stages[i] == (old @stages)[i] }
 
@@ -189,6 +192,8 @@ fn Flood.spread_from(edit self, grid: Grid, index: Int) {
   claim @has_only_reached(old self) and @has_border(grid) and @has_spread(grid, -1)
 
   level = @flow.levels[index]
+  if level == grid.ground[index] { @spill_distance = @distances[index] }
+
   for at, way in Direction.all {
     invariant @is_sound(grid) and @is_queued() and @has_only_reached(old self)
     invariant @is_ordered(grid)
@@ -202,8 +207,17 @@ fn Flood.spread_from(edit self, grid: Grid, index: Int) {
     neighbor = grid.neighbor(index, way)
     if @stages[neighbor] == :taken or not grid.is_on_map(neighbor) { continue }
 
+    // Slopes in a pit add no distance, so a terrace there drains to its own lower edge. They don't
+    // start again from 0, or one pit in a flat would draw water away from the flat's other outlets.
     ground = grid.ground[neighbor]
-    distance: F32 = if ground > level { 0.0 } else { @distances[index] + way.length }
+    distance: F32 = if ground > level {
+      0.0
+    } else if ground == grid.ground[index] {
+      @distances[index] + way.length
+    } else {
+      @spill_distance
+    }
+
     if @stages[neighbor] == :unreached or distance < @distances[neighbor] {
       @reach(grid, neighbor, way.opposite(), distance)
       @flow.levels[neighbor] = max(ground, level)
@@ -211,20 +225,23 @@ fn Flood.spread_from(edit self, grid: Grid, index: Int) {
   }
 }
 
-// The steepest way down to a lower level, if there is one. Every such neighbor is already taken.
+// The steepest way down to a cell that's already taken, if there is one. Water runs down the real
+// ground, so how full a pit is changes neither what drains into it nor the way to its bottom.
 fn Flood.steepest_descent(self, grid: Grid, index: Int) -> Direction? {
   claim if result is some(way) { @is_taken(step(grid, index, way)) }
 
+  // A way to a lower level, or off the map, comes before any into a pit that's filled to this one.
   levels = @flow.levels[..]
-  var best: Direction? = none, best_slope = 0.0
+  is_on_border = not grid.is_on_map(@flow.receiver(grid, index))
+  var best: Direction? = none, best_fall = (is_on_border, 0.0)
   for way in Direction.all {
     neighbor = grid.neighbor(index, way)
-    if @stages[neighbor] != :taken or levels[neighbor] >= levels[index] { continue }
+    if @stages[neighbor] != :taken { continue }
 
-    // Water runs down the real ground, so how full a pit is doesn't change what drains into it.
     height = if grid.kinds[neighbor] == :gap { levels[neighbor] } else { grid.ground[neighbor] }
-    slope = (F64(levels[index]) - F64(height)) / F64(way.length)
-    if slope > best_slope { (best, best_slope) = (way, slope) }
+    slope = (F64(grid.ground[index]) - F64(height)) / F64(way.length)
+    fall = (levels[neighbor] < levels[index], slope)
+    if fall > best_fall { (best, best_fall) = (way, fall) }
   }
 
   best

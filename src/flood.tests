@@ -176,6 +176,16 @@ test "a pit with two equal outlets spills at the first, row by row" {
     == "←←←←→"
 }
 
+test "a pit in a flat doesn't draw water away from a nearer outlet" {
+  expect arrows("""
+    999999999999
+    555525555555
+    999999999999
+    """)
+      .lines()[1]
+    == "←←←←←←←→→→→→"
+}
+
 test "in a pit behind a road, water follows the drowned creek bed" {
   rows = arrows("""
     9999999

@@ -61,6 +61,7 @@ spec fn Flood.has_spread(self, grid: Grid, spreading: Int) -> Bool {
 spec fn Flood.is_ordered(self, grid: Grid) -> Bool {
   is_heap(@candidates.items(), is_before)
     and (every distance in @distances { distance >= 0.0 })
+    and @spill_distance >= 0.0
     and every candidate in @candidates.items() {
       candidate.index < grid.ground.size
         and candidate.ground == grid.ground[candidate.index]
