@@ -170,6 +170,20 @@ test "a catchment that touches the unknown is marked" (landscape: Landscape, see
   }
 }
 
+test "a complete catchment gains no land when ground beyond the data holds back a lake" {
+  picture = """
+    98599
+    96839
+    98999
+    95439
+    94149
+    94179
+    """
+  catchment = drawn(picture).catchment_at(at(2, 3))
+  expect catchment.coverage == :complete
+  expect drawn("{picture}\n99999").catchment_at(at(2, 3)).area == catchment.area
+}
+
 // The creek is in column 1, and the river in column 5.
 const creek_and_river = """
   nmnmlklmnopq
