@@ -198,13 +198,15 @@ fn plain_catchments(grid: Grid, flow: Flow, margin: Int) -> List<List<Cell>> {
   catchments
 }
 
-// This knows nothing of how the doubts are found. It leaves out only a point that a lake in the
-// larger survey rises to, since that point no longer has a catchment of its own.
+// This knows nothing of how the doubts are found. Only where some heights are equal does it leave
+// out a point that a lake in the larger survey rises to, since a tie can shift the lake's way out.
 fn expect_complete_catchments_hold(landscape: Landscape, seed: Int) {
   survey = surveys.generated(landscape, seed, 20)
   grid = survey.grid()
   flow = Flow.new(grid)
   (catchments, doubts) = (plain_catchments(grid, flow, 0), find(grid, flow))
+  known = survey.elevations.filter(elevation => not elevation.is_nan())
+  has_equal_heights = Set.of(known.map(elevation => elevation.bits())).size < known.size
 
   for attempt in 0..4 {
     wider = extended(survey, 2, seed +% attempt).grid()
@@ -216,7 +218,8 @@ fn expect_complete_catchments_hold(landscape: Landscape, seed: Int) {
       var below = Int(index)
       while flow.levels[below] == flow.levels[index] { below = flow.receiver(grid, below) }
       is_awash = wider_flow.levels[same_place(grid, wider, below)] >= flow.levels[index]
-      expect is_awash or wider_catchments[same_place(grid, wider, index)] == catchments[index]
+      if is_awash and has_equal_heights { continue }
+      expect wider_catchments[same_place(grid, wider, index)] == catchments[index]
     }
   }
 }
