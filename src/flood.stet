@@ -62,15 +62,23 @@ pub spec fn Flow.is_held(self, grid: Grid, i: Int, neighbor: Int) -> Bool {
   @levels[i] == grid.ground[i] or is_land(grid, neighbor) and @levels[i] <= @levels[neighbor]
 }
 
-// A cell that the flood has reached. `distance` is how far its water has to go over level ground.
-data Candidate { ground: F32, distance: F32, index: u32 }
+// A cell that the flood has reached, with the step that it was offered as a way out.
+data Candidate {
+  // The ground at the higher end of the step.
+  height: F32,
+  // How far its water has to go over level ground. For a climb it's minus the slope instead.
+  cost: F32,
+  index: u32,
+}
 
-// Going by the ground takes the flood to the bottom of a pit before its sides, and going by
-// distance makes water take the shortest way over a dead flat. The index settles ties in a way that
-// doesn't depend on the rest of the map.
+// The flood goes down into a pit by the steepest way, so the pit's water climbs out along cells
+// that would drain to its bottom. Which side a pit spills on then changes the flow only on the ways
+// down from its passes, and the mark for overflow relies on that. Distance makes water take the
+// shortest way over a dead flat. The index settles ties in a way that doesn't depend on the rest of
+// the map.
 fn is_before(a: Candidate, b: Candidate) -> Bool {
-  if a.ground != b.ground { return a.ground < b.ground }
-  if a.distance != b.distance { return a.distance < b.distance }
+  if a.height != b.height { return a.height < b.height }
+  if a.cost != b.cost { return a.cost < b.cost }
   a.index < b.index
 }
 
@@ -80,7 +88,7 @@ type Stage = unreached | reached | taken
 type Flood {
   flow: Flow,
   stages: List<Stage>,
-  // The shortest distance that each reached cell has been offered.
+  // How far each reached cell's water has to go over level ground, by the way that it now has.
   distances: List<F32>,
   candidates: Heap<Candidate>,
   // The distance of the last dry cell that was taken, which in a pit is the one where it spills.
@@ -96,9 +104,9 @@ pub fn Flow.new(grid: Grid) -> Flow {
   while flood.candidates.pop(is_before) is some(candidate) {
     invariant flood.is_sound(grid) and flood.has_border(grid) and flood.has_spread(grid, -1)
     invariant flood.is_queued() and flood.is_ordered(grid) and flood.is_filling(grid)
-    decreases (flood.stages.count(stage => stage != :taken), flood.candidates.size)
+    decreases (flood.untaken_count(), flood.candidates.size)
 
-    // A cell is queued again if a shorter way to it turns up.
+    // A cell is queued again if a better way out of it turns up.
     if flood.stages[candidate.index] == :taken { continue }
     flood.take_cell(grid, candidate.index)
     flood.spread_from(grid, candidate.index)
@@ -143,6 +151,7 @@ fn Flood.from_border(grid: Grid) -> Flood {
 fn Flood.reach(edit self, grid: Grid, index: Int, way: Direction, distance: F32) {
   proved require @is_sound(grid) and is_land(grid, index) and @stages[index] != :taken
   proved require @is_way_out(grid, step(grid, index, way))
+  proved require @is_under_water(grid, step(grid, index, way))
   claim @is_sound(grid)
   claim if (old self).is_queued() { @is_queued() }
   claim if (old self).is_ordered(grid) and distance >= 0.0 { @is_ordered(grid) }
@@ -151,27 +160,38 @@ fn Flood.reach(edit self, grid: Grid, index: Int, way: Direction, distance: F32)
     i == index or @flow.directions[i] == (old @flow.directions)[i]
   }
 
-  claim @stages[index] == :reached
+  claim @stages[index] == :reached and @untaken_count() == (old self).untaken_count()
   claim every i in 0..@stages.size { i == index or @stages[i] == (old @stages)[i] }
 
   @stages[index] = :reached
   @flow.directions[index] = way
   @distances[index] = distance
-  @candidates.push(Candidate { ground: grid.ground[index], distance, index: u32(index) }, is_before)
+
+  var candidate = Candidate { height: grid.ground[index], cost: distance, index: u32(index) }
+  if @flow.climbs(grid, index) {
+    candidate.height = grid.ground[@flow.receiver(grid, index)]
+    candidate.cost = (grid.ground[index] - candidate.height) / way.length
+  }
+
+  prove if distance >= 0.0 {
+    not candidate.cost.is_nan() and not candidate.height.is_nan()
+  }
+
+  @candidates.push(candidate, is_before)
 }
 
 fn Flood.take_cell(edit self, grid: Grid, index: u32) {
   proved require @is_sound(grid) and is_land(grid, index) and @stages[index] == :reached
   proved require @is_filling(grid)
   proved require every i in 0..@stages.size {
-    if @stages[i] == :reached { grid.ground[index] <= grid.ground[i] }
+    if @stages[i] == :reached { grid.ground[index] <= max(grid.ground[i], @water()) }
   }
 
   claim @is_sound(grid)
-  claim @is_filling(grid) and @water() == @flow.levels[index]
+  claim @is_filling(grid) and @water() == @flow.levels[index] and @water() >= (old self).water()
   claim identical(@candidates, old @candidates) and identical(@distances, old @distances)
   claim identical(@spill_distance, old @spill_distance)
-  claim @stages[index] == :taken
+  claim @stages[index] == :taken and @untaken_count() < (old self).untaken_count()
   claim every i in 0..@stages.size { i == index or @stages[i] == (old @stages)[i] }
 
   if @steepest_descent(grid, index) is some(way) { @flow.directions[index] = way }
@@ -190,12 +210,14 @@ fn Flood.spread_from(edit self, grid: Grid, index: Int) {
   proved require @is_filling(grid) and @water() == @flow.levels[index]
   claim @is_sound(grid) and @is_queued() and @is_ordered(grid) and @is_filling(grid)
   claim @has_only_reached(old self) and @has_border(grid) and @has_spread(grid, -1)
+  claim @untaken_count() == (old self).untaken_count()
 
   level = @flow.levels[index]
   if level == grid.ground[index] { @spill_distance = @distances[index] }
 
   for at, way in Direction.all {
     invariant @is_sound(grid) and @is_queued() and @has_only_reached(old self)
+    invariant @untaken_count() == (old self).untaken_count()
     invariant @is_ordered(grid)
       and @is_filling(grid)
       and @water() == level
@@ -218,7 +240,10 @@ fn Flood.spread_from(edit self, grid: Grid, index: Int) {
       @spill_distance
     }
 
-    if @stages[neighbor] == :unreached or distance < @distances[neighbor] {
+    // The flood came here without taking the neighbor's climb, so this step is no higher.
+    if @stages[neighbor] == :unreached
+        or distance < @distances[neighbor]
+        or @flow.climbs(grid, neighbor) {
       @reach(grid, neighbor, way.opposite(), distance)
       @flow.levels[neighbor] = max(ground, level)
     }
@@ -250,6 +275,12 @@ fn Flood.steepest_descent(self, grid: Grid, index: Int) -> Direction? {
 // The cell that this one drains into, which may be off the map.
 pub fn Flow.receiver(self, grid: Grid, index: Int) -> Int {
   grid.neighbor(index, @directions[index])
+}
+
+// Whether water leaves this cell up the real ground, as it does on its way out of a pit.
+fn Flow.climbs(self, grid: Grid, index: Int) -> Bool {
+  receiver = @receiver(grid, index)
+  grid.is_on_map(receiver) and grid.ground[receiver] > grid.ground[index]
 }
 
 // These are `receiver` and `ranks` for claims, where any index is allowed.

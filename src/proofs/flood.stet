@@ -4,6 +4,8 @@ part of flood
 
 spec fn Flood.is_taken(self, i: Int) -> Bool { 0 <= i < @stages.size and @stages[i] == :taken }
 
+spec fn Flood.untaken_count(self) -> Int { @stages.count(stage => stage != :taken) }
+
 spec fn Flood.is_way_out(self, grid: Grid, i: Int) -> Bool {
   0 <= i < grid.kinds.size and (not is_land(grid, i) or @is_taken(i))
 }
@@ -57,15 +59,16 @@ spec fn Flood.has_spread(self, grid: Grid, spreading: Int) -> Bool {
   }
 }
 
-// The lowest ground comes out of the queue first.
+// The lowest ground comes out of the queue first, unless it's already under water.
 spec fn Flood.is_ordered(self, grid: Grid) -> Bool {
   is_heap(@candidates.items(), is_before)
     and (every distance in @distances { distance >= 0.0 })
     and @spill_distance >= 0.0
     and every candidate in @candidates.items() {
       candidate.index < grid.ground.size
-        and candidate.ground == grid.ground[candidate.index]
-        and candidate.distance >= 0.0
+        and grid.ground[candidate.index] <= candidate.height
+        and (candidate.height == grid.ground[candidate.index] or candidate.height <= @water())
+        and not candidate.cost.is_nan()
     }
 }
 
@@ -73,6 +76,10 @@ spec fn Flood.is_ordered(self, grid: Grid) -> Bool {
 spec fn Flood.water(self) -> F32 {
   last = @flow.order.last() else return -F32.infinity()
   @flow.levels.get(last) else -F32.infinity()
+}
+
+spec fn Flood.is_under_water(self, grid: Grid, i: Int) -> Bool {
+  if is_land(grid, i) { grid.ground[i] <= @water() }
 }
 
 // Each taken cell is at or under the water, and each reached one is at the water or dry above it.
