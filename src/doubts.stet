@@ -148,6 +148,9 @@ fn mark_passes(grid: Grid, flow: Flow, edit doubts: [Doubts]) {
 
   basins = label_basins(grid, flow)
   var lakes = UnionFind.new(), meetings = List<(u32, u32)>(), level = -F32.infinity()
+
+  // On a flat, basins meet at nearly every cell, so a meeting is only kept if it joins new ones.
+  var have_met = UnionFind.new()
   for index in flow.order {
     if grid.kinds[index] != :surveyed { continue }
 
@@ -165,7 +168,7 @@ fn mark_passes(grid: Grid, flow: Flow, edit doubts: [Doubts]) {
       if flow.levels[neighbor] <= level and lakes.find(here) != lakes.find(there) {
         doubts[index].may_take_overflow = true
         doubts[neighbor].may_take_overflow = true
-        meetings.push((here, there))
+        if have_met.union(here, there) { meetings.push((here, there)) }
       }
     }
   }
