@@ -59,7 +59,11 @@ catchment. Streams that may drain more land than the map shows are purple.
 
 ## What it decides
 - **Flats.** Water crosses dead-level ground by the shortest way to an outlet, so streams there are
-  straight and often parallel. In a filled pit, such as the one behind a road, it follows the drowned bed.
+  straight and often parallel.
+- **Pits.** In a filled pit, such as the one behind a road, water runs down the real ground to the bottom,
+  and climbs from there to where the pit spills. Water that meets that way out joins it. So a point in a pit
+  can drain far less than the pit does, if the bottom is level or the pit spills over a distant saddle. If
+  `filled_elevations` is above your ground at a culvert, also ask where its `flow_path` leaves the pit.
 - **Where streams begin.** Wherever `min_area` drains through a cell. A river that enters from beyond
   the map starts with no area, so it only shows once it has gathered that much.
 - **Snapping.** A point goes to the nearest stream cell, and to the smaller stream in a tie. Use the
@@ -69,10 +73,11 @@ catchment. Streams that may drain more land than the map shows are purple.
   is filled like a pit, so a river keeps its catchment across it. Its cells count toward `area`, and
   `gap_area` says how much of that they are.
 - **Possibly incomplete.** A catchment is marked if it `reaches_edge` or `reaches_gap`. It's also marked
-  `may_take_overflow` if a flat or a hollow that runs beyond the data could spill into it.
+  `may_take_overflow` if a flat or a hollow that runs beyond the data could spill into it. Where heights
+  are equal, as they are in whole meters, that can miss a point that a lake would rise over (NOTES.md).
 
-On one core, a grid of 2,000 by 2,000 takes about a second, and 5,000 by 5,000 takes 6 to 8 seconds and
-about 30 bytes a cell. Pure noise of that size takes 26 seconds. A catchment that covers the whole of the
+On one core, a grid of 2,000 by 2,000 takes about a second, and 5,000 by 5,000 takes 7 to 10 seconds and
+30 to 40 bytes a cell. Pure noise of that size takes 26 seconds. A catchment that covers the whole of the
 larger grid takes under a second.
 
 ## What's proved, and what's tested
@@ -101,10 +106,11 @@ Areas and distances there are floats, so they're right up to rounding. NOTES.md 
 `min_area` and `radius` allow for.
 
 Tested, on drawn and generated land:
-- Water takes the steepest way down a slope, and a shortest way across a dead flat. That it follows the
-  drowned bed of a pit is tested on one drawn pit.
-- Surveying more land, with walls and chasms in it, leaves a complete catchment with the same cells,
-  unless a lake rises to the point itself. The overflow mark also agrees with a slow, plain search.
+- Water takes the steepest way down a slope, even in a filled pit, and a shortest way across a dead flat.
+  A road across a valley changes no flow further up it.
+- Surveying more land, with walls and chasms in it, leaves a complete catchment with the same cells. On
+  land with equal heights, that leaves out a point that a lake rises to. The overflow mark also agrees with a
+  slow, plain search.
 - Filled heights, areas, boundaries, streams and snaps agree with plain versions, such as following a
   drop from each cell.
 - Streams and snaps are the same at decimal cell sizes from 0.000001 to 999.
