@@ -134,9 +134,6 @@ fn Flood.from_border(grid: Grid) -> Flood {
   }
 
   for index in 0..grid.size() {
-    invariant flood.is_sound(grid) and flood.is_queued() and flood.is_ordered(grid)
-    invariant identical(flood.flow.levels, grid.ground) and flood.flow.order.is_empty()
-    invariant every i in 0..flood.stages.size { flood.stages[i] != :taken }
     invariant every i in 0..index { flood.is_met_from_border(grid, i) }
 
     if grid.is_on_map(index) and grid.way_off(index) is some(way) {
