@@ -184,6 +184,21 @@ test "a complete catchment gains no land when ground beyond the data holds back 
   expect drawn("{picture}\n99999").catchment_at(at(2, 3)).area == catchment.area
 }
 
+test "a catchment is marked if a tie between heights could let in land from beyond the data" {
+  (rows, point, area, wider_area) = each(
+    ("99199/92229/92399/99929", at(2, 1), 100.0, 1700.0),
+    ("9199/9439/5929/9499/9999", at(1, 1), 100.0, 2100.0),
+    ("91993/92293/92393/99929", at(2, 1), 200.0, 1400.0),
+  )
+  picture = rows.replace("/", "\n")
+  wall = "9".repeat(picture.lines()[0].size)
+  expect drawn("{wall}\n{picture}").catchment_at(at(point.column, point.row + 1)).area == wider_area
+
+  catchment = drawn(picture).catchment_at(point)
+  expect catchment.area == area
+  expect catchment.coverage == :possibly_incomplete(Doubts { may_take_overflow: true })
+}
+
 // The creek is in column 1, and the river in column 5.
 const creek_and_river = """
   nmnmlklmnopq
