@@ -240,3 +240,73 @@ test "more survey leaves a complete catchment with the same cells" (
 test "a lake that rises exactly to a terrace leaves the catchments above it alone" {
   expect_complete_catchments_hold(:terraces, 17179869183)
 }
+
+// Adds a wall all round, and fills the missing data up to it. The whole survey is then one lake,
+// whose only way out is the cell at `notch`.
+fn dammed(survey: Survey, notch: Cell) -> Survey {
+  var elevations = List<F32>()
+  for row in -1..=survey.rows {
+    for column in -1..=survey.columns {
+      is_inside = 0 <= row < survey.rows and 0 <= column < survey.columns
+      given = if is_inside { survey.elevations[row * survey.columns + column] } else { F32.nan() }
+      added: F32 = if notch == Cell { column, row } { -1000.0 } else { 1000.0 }
+      elevations.push(if given.is_nan() { added } else { given })
+    }
+  }
+
+  Survey { columns: survey.columns + 2, rows: survey.rows + 2, elevations }
+}
+
+// For each index of `wider`, whether water comes to it from land that `grid` has no elevation for.
+fn fed_from_beyond(grid: Grid, wider: Grid) -> List<Bool> {
+  var is_fed = List.filled(wider.size(), true)
+  for index, kind in grid.kinds {
+    if kind == :surveyed { is_fed[same_place(grid, wider, index)] = false }
+  }
+
+  flow = Flow.new(wider)
+  for index in reverse flow.order {
+    if is_fed[index] { is_fed[flow.receiver(wider, index)] = true }
+  }
+
+  is_fed
+}
+
+// This knows nothing of how the doubts are found, and excuses no point. A notch is beside three
+// cells, so each cell on the edge gets a turn as the lake's way out.
+fn expect_no_land_from_beyond(survey: Survey, seed: Int) {
+  var wider_surveys = List.filled_by(4, attempt => extended(survey, 2, seed +% attempt))
+  for column in 0..=survey.columns by 3 {
+    for row in [-1, Int(survey.rows)] { wider_surveys.push(dammed(survey, Cell { column, row })) }
+  }
+
+  for row in 0..=survey.rows by 3 {
+    for column in [-1, Int(survey.columns)] {
+      wider_surveys.push(dammed(survey, Cell { column, row }))
+    }
+  }
+
+  grid = survey.grid()
+  flow = Flow.new(grid)
+  doubts = find(grid, flow)
+  complete = flow.order.filter(index => doubts[index].coverage() == :complete)
+  for wider in wider_surveys.map(each => each.grid()) {
+    is_fed = fed_from_beyond(grid, wider)
+    missed = complete.filter(index => is_fed[same_place(grid, wider, index)])
+    expect missed.map(index => grid.cell_at(index)) == []
+  }
+}
+
+test "a complete catchment takes in no land from beyond the data" (
+  landscape: Landscape,
+  seed: Int,
+) {
+  expect_no_land_from_beyond(surveys.generated(landscape, seed, 16), seed)
+}
+
+test "nor does one among walls, in whole meters" (seed: Int) {
+  var rng = random.new(seed)
+  for _ in 0..10 {
+    expect_no_land_from_beyond(surveys.walled(rng.below(1 << 40)), seed)
+  }
+}

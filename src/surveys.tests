@@ -48,4 +48,28 @@ pub fn generated(landscape: Landscape, seed: Int, max_side: Int) -> Survey {
   Survey { columns, rows, elevations }
 }
 
+// A small survey in whole meters, with walls along most of its edge and some inside. Its few
+// valleys have to spill into each other when they're blocked, over ground that's full of ties.
+pub fn walled(seed: Int) -> Survey {
+  var rng = random.new(seed)
+  (columns, rows) = (5 + rng.below(6), 5 + rng.below(6))
+  height_count = 2 << rng.below(5)
+  wall_share = 0.4 * rng.float()
+  missing_share = if rng.chance(0.75) { 0.0 } else { 0.03 }
+
+  elevations = List.filled_by(columns * rows, i => {
+    is_inside = 0 < i % columns < columns - 1 and 0 < i / columns < rows - 1
+    if rng.chance(missing_share) { return F32.nan() }
+    F32(
+      if rng.chance(if is_inside { wall_share } else { 0.9 }) {
+        35
+      } else {
+        rng.below(height_count)
+      }
+    )
+  })
+
+  Survey { columns, rows, elevations }
+}
+
 pub fn Survey.grid(self) -> Grid { Grid.new(@columns, @rows, 10.0, @elevations, none) }
