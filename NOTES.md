@@ -4,11 +4,6 @@
 - **How far does "may continue beyond the data" go?** It's taken widely. A catchment is marked if it
   reaches the edge or a gap, and also if land that does could overflow into it. From the data alone,
   a valley that leaves the map can't be told from half of a lake basin, so some marks are false alarms.
-- **Is a rare missed mark acceptable on rounded heights?** Unsurveyed ground could hold back a lake that
-  rises over a point. Where heights are equal, that lake's way out can shift to cells that aren't marked,
-  which breaks rule 3. On crops of made-up hills in whole meters, 10 of 12,840 complete catchments took in
-  land from beyond the crop, and with unrounded heights none did. Marking every flat that doubtful water
-  crosses left 1, but marked a quarter of the complete ones.
 - **What should a point in a filled pit drain?** It gets just the cells that pass through it. On a level
   bottom, the creek can pass a cell or two from a culvert's inlet, which then gets a small catchment that's
   called complete. It could get the whole pit's catchment instead, or a warning.
@@ -23,7 +18,9 @@
    pits are filled.
 2. A catchment is exactly the land that drains to its point: no cell is left out or counted twice,
    and its boundary and its area agree.
-3. A catchment that may continue beyond the data is always marked as possibly incomplete.
+3. A catchment that may continue beyond the data is always marked as possibly incomplete. One that's called
+   complete takes in no land from beyond the data, whatever a wider survey shows, and whether or not heights
+   are equal.
 4. A point beside a creek snaps to that creek, however large a river is nearby, and I'm told where
    it moved.
 5. The streams join up: each one runs into another or off the map.
@@ -39,7 +36,8 @@
 - A pit that could spill at two places of the same height spills at just one: the nearer to lower
   ground, or else the first, counting row by row.
 - If a divide's lowest pass is a dead-level crest, the slopes on both sides of all of it are marked.
-- The mark is about more land draining to a point. It doesn't warn that the point could lie under a lake.
+- Two slopes from one cell that differ only by 32-bit rounding can count as a tie for the mark, even on a
+  grid with no two heights equal. Rule 3 needs that.
 - Where a catchment's cells meet at just a corner, its outline touches itself, which strict polygon formats
   refuse.
 - A point may be snapped from a cell with no data, but not from outside the grid. Of stream cells that

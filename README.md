@@ -73,8 +73,16 @@ catchment. Streams that may drain more land than the map shows are purple.
   is filled like a pit, so a river keeps its catchment across it. Its cells count toward `area`, and
   `gap_area` says how much of that they are.
 - **Possibly incomplete.** A catchment is marked if it `reaches_edge` or `reaches_gap`. It's also marked
-  `may_take_overflow` if a flat or a hollow that runs beyond the data could spill into it. Where heights
-  are equal, as they are in whole meters, that can miss a point that a lake would rise over (NOTES.md).
+  `may_take_overflow` if a flat or a hollow that runs beyond the data could spill into it. That's taken widely:
+  a valley that leaves the map can't be told from half of a lake basin, so some marks are false alarms.
+- **Equal heights.** A lake held back beyond the data can settle a tie another way. So where water that's in
+  doubt meets a flat, a pit with equal heights or two equally steep ways down, all that it could take is
+  marked `may_take_overflow`. In whole meters, that marks 18% of the catchments in the demo's valley that
+  would otherwise be complete, and 5 to 40% on other made-up hills. On land so gentle that it rounds to wide
+  terraces, it marks up to 60%, so use unrounded heights if you have them.
+- **Complete** means that no land beyond the data can drain to the point. It doesn't say that the point
+  couldn't lie under such a lake, which can also shift surveyed land between catchments where heights are
+  equal. On crops of whole-meter hills, up to about one complete catchment in 1,000 grew that way.
 
 On one core, a grid of 2,000 by 2,000 takes about a second, and 5,000 by 5,000 takes 7 to 10 seconds and
 30 to 40 bytes a cell. Pure noise of that size takes 26 seconds. A catchment that covers the whole of the
@@ -108,9 +116,9 @@ Areas and distances there are floats, so they're right up to rounding. NOTES.md 
 Tested, on drawn and generated land:
 - Water takes the steepest way down a slope, even in a filled pit, and a shortest way across a dead flat.
   A road across a valley changes no flow further up it.
-- Surveying more land, with walls and chasms in it, leaves a complete catchment with the same cells. On
-  land with equal heights, that leaves out a point that a lake rises to. The overflow mark also agrees with a
-  slow, plain search.
+- Surveying more land, with walls and chasms in it, adds none of that land to a complete catchment, whatever
+  heights are equal. The catchment also keeps the same cells, unless heights are equal and a lake rises to
+  it. The overflow mark agrees with a slow, plain search.
 - Filled heights, areas, boundaries, streams and snaps agree with plain versions, such as following a
   drop from each cell.
 - Streams and snaps are the same at decimal cell sizes from 0.000001 to 999.

@@ -7,6 +7,7 @@
 part proofs/doubts
 
 import graph { UnionFind }
+import ./detours { Detours }
 import ./flood { Flow }
 import ./grid { Cell, Direction, Grid, Kind, index_at, is_gap, is_land, step }
 
@@ -106,7 +107,7 @@ pub fn find(grid: Grid, flow: Flow) -> List<Doubts> {
 
   var doubts = List.filled_by(grid.size(), index => own_doubts(grid, index))
   mark_passes(grid, flow, edit doubts)
-  spread_over_flats(grid, flow, edit doubts)
+  mark_detours(grid, flow, edit doubts)
   carry_downstream(grid, flow, edit doubts)
   doubts
 }
@@ -174,27 +175,18 @@ fn mark_passes(grid: Grid, flow: Flow, edit doubts: [Doubts]) {
   }
 }
 
-// Water that arrives on a flat from beyond the data could cross it in any direction, so the whole
-// flat is in doubt, and so is each of its outlets.
-fn spread_over_flats(grid: Grid, flow: Flow, edit doubts: [Doubts]) {
+// Water from a cell that's in doubt needn't keep to its flow path in a wider survey.
+fn mark_detours(grid: Grid, flow: Flow, edit doubts: [Doubts]) {
   proved require marks_border(doubts, grid)
   claim marks_border(doubts, grid)
 
-  var pending = List<Int>()
+  var detours = Detours.new(grid, flow)
   for index, doubt in doubts {
-    if doubt != Doubts {} { pending.push(index) }
+    if doubt != Doubts {} { detours.search_from(grid, flow, index) }
   }
 
-  while pending.pop() is some(index) {
-    if not flow.is_flat(grid, index) { continue }
-    for way in Direction.all {
-      neighbor = grid.neighbor(index, way)
-      is_level = grid.is_on_map(neighbor) and flow.levels[neighbor] == flow.levels[index]
-      if is_level and not doubts[neighbor].may_take_overflow {
-        doubts[neighbor].may_take_overflow = true
-        pending.push(neighbor)
-      }
-    }
+  for index in 0..doubts.size {
+    if detours.pass_through(index) { doubts[index].may_take_overflow = true }
   }
 }
 

@@ -152,11 +152,124 @@ fn plain_overflows(grid: Grid, flow: Flow) -> List<Bool> {
   marks
 }
 
+// Whether another cell of the same height can be reached from this one over drowned ground that's
+// no higher. Every step has to begin or end under water.
+fn has_twin(grid: Grid, flow: Flow, start: Int) -> Bool {
+  var seen = Set.of([start]), pending: List<Int> = [start]
+  while pending.pop() is some(index) {
+    for other in Direction.all.map(way => grid.neighbor(index, way)) {
+      is_wet = flow.levels[other] == flow.levels[start]
+        and min(grid.ground[index], grid.ground[other]) < flow.levels[start]
+      if is_wet and grid.ground[other] <= grid.ground[start] and seen.add(other) {
+        if grid.ground[other] == grid.ground[start] { return true }
+        pending.push(other)
+      }
+    }
+  }
+
+  false
+}
+
+// The cells below `top` that come before `foot` for falling water and after it for the flood, or
+// the other way round. Water settles a tie by direction, and the flood row by row.
+fn plain_rivals(grid: Grid, top: Int, foot: Int) -> List<Int> {
+  lower = Direction.all
+    .map(way => (grid.neighbor(top, way), way.length))
+    .filter(((cell, _)) => grid.ground[cell] < grid.ground[top])
+  falls = lower
+    .sorted_by(((cell, length)) => (F64(grid.ground[cell]) - F64(grid.ground[top])) / F64(length))
+    .map(((cell, _)) => cell)
+  climbs = lower
+    .sorted_by(((cell, length)) => ((grid.ground[cell] - grid.ground[top]) / length, cell))
+    .map(((cell, _)) => cell)
+  falls.filter(cell => {
+    grid.kinds[cell] == :surveyed and precedes(falls, cell, foot) != precedes(climbs, cell, foot)
+  })
+}
+
+fn precedes(cells: [Int], a: Int, b: Int) -> Bool {
+  cells.find(b) is some(at) and cells[..at].has(a)
+}
+
+// Adds to those marks wherever doubtful water meets a tie, until nothing changes.
+fn plain_overflows_with_ties(grid: Grid, flow: Flow) -> List<Bool> {
+  var marks = plain_overflows(grid, flow)
+  var in_doubt = Set<Int>(), awash = Set<Int>()
+  loop {
+    before = (copy marks, in_doubt.size, awash.size)
+    for index in flow.order.reversed().map(each => Int(each)) {
+      around = Direction.all.map(way => grid.neighbor(index, way))
+      is_exposed = (around + [index]).any(other => grid.kinds[other] != :surveyed)
+      if not (is_exposed or marks[index] or in_doubt.has(index)) { continue }
+
+      land = around.filter(other => grid.is_on_map(other))
+      is_flat = land.all(other => flow.levels[other] >= flow.levels[index])
+      is_dry = flow.levels[index] == grid.ground[index]
+      if is_flat and (is_dry or awash.has(index)) or has_twin(grid, flow, index) {
+        for other in land.filter(each => flow.levels[each] == flow.levels[index]) {
+          if is_flat or grid.ground[other] < grid.ground[index] {
+            marks[other] = true
+            awash.add(other)
+          }
+        }
+      }
+
+      next = flow.receiver(grid, index)
+      if not grid.is_on_map(next) { continue }
+      in_doubt.add(next)
+      if marks[index] { marks[next] = true }
+      for rival in plain_rivals(grid, index, next) + plain_rivals(grid, next, index) {
+        marks[rival] = true
+      }
+    }
+
+    if (marks, in_doubt.size, awash.size) == before { return marks }
+  }
+}
+
 // The test that extends the survey seldom sees a mark that's missing, and never one too many.
 test "the overflow mark is just where a plain search puts it" (landscape: Landscape, seed: Int) {
-  grid = surveys.generated(landscape, seed, 12).grid()
+  for grid in [surveys.generated(landscape, seed, 12).grid(), surveys.walled(seed).grid()] {
+    flow = Flow.new(grid)
+    expect find(grid, flow).map(doubts => doubts.may_take_overflow)
+      == plain_overflows_with_ties(grid, flow)
+  }
+}
+
+test "nothing is marked for a tie where no two heights are equal" (
+  landscape: Landscape,
+  seed: Int,
+) {
+  survey = surveys.generated(landscape, seed, 12)
+  heights = survey.elevations.map(height => if height.is_nan() { F32(0.0) } else { height })
+  var ranks = copy heights
+  for rank, at in List.filled_by(heights.size, i => i).sorted_by(i => heights[i]) {
+    ranks[at] = F32(rank)
+  }
+
+  grid = Survey { ..survey, elevations: ranks }.grid()
   flow = Flow.new(grid)
   expect find(grid, flow).map(doubts => doubts.may_take_overflow) == plain_overflows(grid, flow)
+}
+
+test "on hills in whole meters, ties mark at most half of what would be complete" {
+  var without_ties = 0, with_ties = 0
+  for seed in 0..30 {
+    survey = surveys.generated(:hills, seed, 20)
+    grid = Survey {
+      ..survey,
+      elevations: survey.elevations.map(height => (4.0 * height).round()),
+    }.grid()
+
+    flow = Flow.new(grid)
+    (doubts, overflows) = (find(grid, flow), plain_overflows(grid, flow))
+    with_ties += flow.order.count(index => doubts[index] == Doubts {})
+    without_ties += flow.order.count(
+      index => Doubts { ..doubts[index], may_take_overflow: overflows[index] } == Doubts {}
+    )
+  }
+
+  expect without_ties > 500 and 2 * with_ties >= without_ties
 }
 
 // Adds `margin` cells of land all round, and surveys the gaps. The new elevations are drawn from
@@ -198,8 +311,9 @@ fn plain_catchments(grid: Grid, flow: Flow, margin: Int) -> List<List<Cell>> {
   catchments
 }
 
-// This knows nothing of how the doubts are found. Only where some heights are equal does it leave
-// out a point that a lake in the larger survey rises to, since a tie can shift the lake's way out.
+// This asks for more than the mark promises, which `expect_no_land_from_beyond` tests at every
+// point. Under a lake, level ground that was already surveyed can be shared out another way, so
+// where some heights are equal, this leaves out a point that a lake in the larger survey rises to.
 fn expect_complete_catchments_hold(landscape: Landscape, seed: Int) {
   survey = surveys.generated(landscape, seed, 20)
   grid = survey.grid()
@@ -309,4 +423,36 @@ test "nor does one among walls, in whole meters" (seed: Int) {
   for _ in 0..10 {
     expect_no_land_from_beyond(surveys.walled(rng.below(1 << 40)), seed)
   }
+}
+
+// Generated land seldom has these.
+test "nor does one beside a terrace, or a pit with equal passes or outlets" {
+  terrace = "99999/15119/91149/01199/90139/99999"
+  equal_passes = "9990999/9499309/9906009/9995029/9999999"
+  other_outlet_in_doubt = "51371/03353/13064/33764/56245"
+  spill_in_doubt = "99999/96259/99449/93180/99999"
+  rows = each(terrace, equal_passes, other_outlet_in_doubt, spill_in_doubt)
+  expect_no_land_from_beyond(surveys.drawn(rows.replace("/", "\n")), 0)
+}
+
+test "nor does one where all heights differ, but two slopes round to the same" {
+  // The flood takes the steps from the 5 to b and to c as equal, while falling water prefers b.
+  var survey = surveys.drawn("""
+    8880888
+    8zz5zz8
+    8zczbz8
+    8zzazz8
+    8zz7zz8
+    8881888
+    """)
+  for i in 0..survey.elevations.size {
+    height = survey.elevations[i]
+    survey.elevations[i] = if 10.0 <= height <= 12.0 {
+      height * 1e-9
+    } else {
+      height + F32(i) / 100.0
+    }
+  }
+
+  expect_no_land_from_beyond(survey, 0)
 }

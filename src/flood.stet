@@ -71,6 +71,11 @@ data Candidate {
   index: u32,
 }
 
+fn Candidate.climbing(grid: Grid, index: Int, way: Direction) -> Candidate {
+  height = grid.ground[grid.neighbor(index, way)]
+  Candidate { height, cost: (grid.ground[index] - height) / way.length, index: u32(index) }
+}
+
 // The flood goes down into a pit by the steepest way, so the pit's water climbs out along cells
 // that would drain to its bottom. Which side a pit spills on then changes the flow only on the ways
 // down from its passes, and the mark for overflow relies on that. Distance makes water take the
@@ -164,10 +169,10 @@ fn Flood.reach(edit self, grid: Grid, index: Int, way: Direction, distance: F32)
   @flow.directions[index] = way
   @distances[index] = distance
 
-  var candidate = Candidate { height: grid.ground[index], cost: distance, index: u32(index) }
-  if @flow.climbs(grid, index) {
-    candidate.height = grid.ground[@flow.receiver(grid, index)]
-    candidate.cost = (grid.ground[index] - candidate.height) / way.length
+  candidate = if @flow.climbs(grid, index) {
+    Candidate.climbing(grid, index, way)
+  } else {
+    Candidate { height: grid.ground[index], cost: distance, index: u32(index) }
   }
 
   prove if distance >= 0.0 {
@@ -261,12 +266,27 @@ fn Flood.steepest_descent(self, grid: Grid, index: Int) -> Direction? {
     if @stages[neighbor] != :taken { continue }
 
     height = if grid.kinds[neighbor] == :gap { levels[neighbor] } else { grid.ground[neighbor] }
-    slope = (F64(grid.ground[index]) - F64(height)) / F64(way.length)
-    fall = (levels[neighbor] < levels[index], slope)
+    fall = (levels[neighbor] < levels[index], slope(grid.ground[index], height, way))
     if fall > best_fall { (best, best_fall) = (way, fall) }
   }
 
   best
+}
+
+fn slope(top: F32, bottom: F32, way: Direction) -> F64 {
+  (F64(top) - F64(bottom)) / F64(way.length)
+}
+
+// Whether water would run down from a cell by one of these two ways, but a lake's water would climb
+// to it by the other. That takes slopes that are equal, or that differ only by rounding.
+pub fn are_rival_ways(grid: Grid, top: Int, a: Direction, b: Direction) -> Bool {
+  (foot_a, foot_b) = (grid.neighbor(top, a), grid.neighbor(top, b))
+  slope_a = slope(grid.ground[top], grid.ground[foot_a], a)
+  slope_b = slope(grid.ground[top], grid.ground[foot_b], b)
+  falls_by_a = slope_a > slope_b or slope_a == slope_b and Int(a) < Int(b)
+  climb_a = Candidate.climbing(grid, foot_a, a.opposite())
+  climb_b = Candidate.climbing(grid, foot_b, b.opposite())
+  falls_by_a != is_before(climb_a, climb_b)
 }
 
 // The cell that this one drains into, which may be off the map.
@@ -325,6 +345,9 @@ pub fn Flow.is_flat(self, grid: Grid, index: Int) -> Bool {
   receiver = @receiver(grid, index)
   not grid.is_on_map(receiver) or @levels[receiver] == @levels[index]
 }
+
+// Whether the flood raised this cell, which is then in a pit or a gap.
+pub fn Flow.is_filled(self, grid: Grid, index: Int) -> Bool { @levels[index] > grid.ground[index] }
 
 // Whether the neighbor in this direction drains into the cell.
 pub fn Flow.is_fed_from(self, grid: Grid, index: Int, way: Direction) -> Bool {
