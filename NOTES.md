@@ -1,18 +1,5 @@
 # Notes
 
-## Open questions
-- **How far does "may continue beyond the data" go?** It's taken widely. A catchment is marked if it
-  reaches the edge or a gap, and also if land that does could overflow into it. From the data alone,
-  a valley that leaves the map can't be told from half of a lake basin, so some marks are false alarms.
-- **What should a point in a filled pit drain?** It gets just the cells that pass through it. On a level
-  bottom, the creek can pass a cell or two from a culvert's inlet, which then gets a small catchment that's
-  called complete. It could get the whole pit's catchment instead, or a warning.
-- **Should a snap see streams that aren't drawn?** It doesn't. A point on a creek that drains less than
-  `min_area`, or on a river that has just entered the map, moves to another stream within the radius. Such a
-  river also counts as the smaller stream in a tie. Rivers from beyond the map could begin at its edge.
-- **Are cells square?** The spec gives one cell size, so they are, and a grid in degrees has to be
-  projected first.
-
 ## Rules that must always hold
 1. Water from every cell finds a way off the map, even across a flat lake bed, and never climbs once the
    pits are filled.
@@ -25,21 +12,19 @@
    it moved.
 5. The streams join up: each one runs into another or off the map.
 6. A grid or a question that makes no sense is refused with a reason, and never gets a made-up answer.
+7. I'm told of a pit exactly when my point is under water, and the area at its spill includes all of my
+   point's.
 
 ## Other rules
 - Water leaves a cell for the one of its eight neighbors that's steepest downhill. Ties go east, south,
   west, north, and then diagonally in the same turn.
 - A cell on the border of the map drains off it only if it has no lower neighbor, once the pits are filled.
 - On a flat, crossing a pit or a gap counts as no distance, so ground near one may drain through it.
-- Distances across a flat are rounded, so over thousands of cells water may take a way that's a small part
-  of a cell longer than the shortest.
 - A pit that could spill at two places of the same height spills at just one: the nearer to lower
   ground, or else the first, counting row by row.
 - If a divide's lowest pass is a dead-level crest, the slopes on both sides of all of it are marked.
 - Two slopes from one cell that differ only by 32-bit rounding can count as a tie for the mark, even on a
   grid with no two heights equal. Rule 3 needs that.
-- Where a catchment's cells meet at just a corner, its outline touches itself, which strict polygon formats
-  refuse.
 - A point may be snapped from a cell with no data, but not from outside the grid. Of stream cells that
   are equally near and drain the same area, it takes the first, counting row by row.
 - A distance or an area that misses `radius` or `min_area` by one part in 10^12 or less meets it, so that

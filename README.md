@@ -51,6 +51,9 @@ fn main() -> Result<(), Box<dyn std::error::Error>> {
 Positions are columns and rows from the top left, and a boundary's corners lie on the grid lines. Lengths
 are in the cell size's unit. Bad input comes back as a `GridError` or a `QueryError`.
 
+Cells are square, so project a grid in degrees first. Where a catchment's cells meet at just a corner, its
+outline touches itself. If you write a strict polygon format, split the outline there.
+
 hosts/rust is a small caller. It makes up a `valley` or a `plateau`, and draws its streams and one
 catchment. Streams that may drain more land than the map shows are purple.
 
@@ -59,7 +62,8 @@ catchment. Streams that may drain more land than the map shows are purple.
 
 ## What it decides
 - **Flats.** Water crosses dead-level ground by the shortest way to an outlet, so streams there are
-  straight and often parallel.
+  straight and often parallel. Distances are rounded, so over thousands of cells water may take a way that's
+  a small part of a cell longer than the shortest.
 - **Pits.** In a filled pit, such as the one behind a road, water runs down the real ground to the bottom,
   and climbs from there to where the pit spills. Water that meets that way out joins it. So a point in a pit
   can drain far less than the pit does, if the bottom is level or the pit spills over a distant saddle. If
@@ -68,7 +72,9 @@ catchment. Streams that may drain more land than the map shows are purple.
   the map starts with no area, so it only shows once it has gathered that much.
 - **Snapping.** A point goes to the nearest stream cell, and to the smaller stream in a tie. Use the
   `min_area` that you drew the streams with, since a creek that drains less isn't a stream. If there's none
-  within the radius, the call fails.
+  within the radius, the call fails. A snap sees only the streams that are drawn. The grid can't tell how
+  large a river is where it enters the map, so a point on it may move to a creek. Use a wider survey, or ask
+  at the exact cell with `catchment_at`.
 - **Gaps.** Missing data that reaches the edge, such as the sea, is off the map. A gap that land encloses
   is filled like a pit, so a river keeps its catchment across it. Its cells count toward `area`, and
   `gap_area` says how much of that they are.
