@@ -34,6 +34,9 @@ fn main() -> Result<(), Box<dyn std::error::Error>> {
         Coverage::Complete => println!("{} m² drains here", catchment.area),
         Coverage::PossiblyIncomplete(why) => println!("{} m² on this map: {why:?}", catchment.area),
     }
+    if let Some(pit) = &catchment.pit {
+        println!("it's {} m under water, in a pit that takes {} m²", pit.depth, pit.area);
+    }
     println!("{:?}", catchment.boundary.outline);
     Ok(())
 }
@@ -43,7 +46,7 @@ fn main() -> Result<(), Box<dyn std::error::Error>> {
 |-|-|
 | `Terrain::new` | The handle, which threads can share. Elevations are `f32`, and NaN is always missing data. |
 | `streams(min_area)` | Each stretch between junctions: its cells, area and coverage, and the stretch it flows into. |
-| `catchment_near(point, min_area, radius)` | Where the point moved, and that cell's boundary, area and coverage. |
+| `catchment_near(point, min_area, radius)` | Where the point moved, and that cell's boundary, area and coverage, and any pit that it's in. |
 | `catchment_at(cell)` | The same for exactly that cell, with no snapping. |
 | `flow_path(cell)` | The cells that water passes on its way off the map. |
 | `filled_elevations()` | The grid with its pits filled. |
@@ -66,8 +69,13 @@ catchment. Streams that may drain more land than the map shows are purple.
   a small part of a cell longer than the shortest.
 - **Pits.** In a filled pit, such as the one behind a road, water runs down the real ground to the bottom,
   and climbs from there to where the pit spills. Water that meets that way out joins it. So a point in a pit
-  can drain far less than the pit does, if the bottom is level or the pit spills over a distant saddle. If
-  `filled_elevations` is above your ground at a culvert, also ask where its `flow_path` leaves the pit.
+  can drain far less than the pit does, if the bottom is level or the pit spills over a distant saddle.
+- **A point under water.** Its catchment is still just the land that drains through it, and being in a pit
+  doesn't change its coverage. But `catchment.pit` then gives the point's `depth`, the cell where the pit
+  spills (`spill`), and the `area` and `coverage` of that cell's catchment. Look at those before you size a
+  culvert. A cell is under water if its filled elevation is above its ground, by however little, and the spill
+  is the first cell on its flow path that has an elevation and isn't. On dry ground and in a gap, `pit` is
+  `None`. After a snap, it's about the cell that the point moved to.
 - **Where streams begin.** Wherever `min_area` drains through a cell. A river that enters from beyond
   the map starts with no area, so it only shows once it has gathered that much.
 - **Snapping.** A point goes to the nearest stream cell, and to the smaller stream in a tie. Use the
@@ -114,7 +122,11 @@ Proved, for every grid:
   catchment is that cell's. A sound question is refused only if no stream is within the radius.
 - **The mark.** A catchment or a stream is never called complete if water comes to it from a cell that
   touches the edge or a gap, and `reaches_edge` and `reaches_gap` are set exactly if that's so. A stream has
-  the same mark as the catchment of its last cell above the junction. `may_take_overflow` is only tested.
+  the same mark as the catchment of its last cell above the junction. `may_take_overflow` is only tested,
+  and so is the promise that no wider survey adds its land to a complete catchment.
+- **Pits.** A pit is reported exactly if the point is under water, with that point's depth. Its spill is the
+  first dry, surveyed cell that the point's water comes to, and its area and coverage are those of that cell's
+  catchment, which includes all of the point's.
 
 Areas and distances there are floats, so they're right up to rounding. NOTES.md says how much of it
 `min_area` and `radius` allow for.
@@ -125,8 +137,8 @@ Tested, on drawn and generated land:
 - Surveying more land, with walls and chasms in it, adds none of that land to a complete catchment, whatever
   heights are equal. The catchment also keeps the same cells, unless heights are equal and a lake rises to
   it. The overflow mark agrees with a slow, plain search.
-- Filled heights, areas, boundaries, streams and snaps agree with plain versions, such as following a
-  drop from each cell.
+- Filled heights, areas, boundaries, streams, snaps and pits agree with plain versions, such as following
+  a drop from each cell.
 - Streams and snaps are the same at decimal cell sizes from 0.000001 to 999.
 - A refusal gives the right reason, and the calls work from Rust, on several threads and on 4 million
   cells. No proof covers the crate's Rust side, or the demo.

@@ -6,6 +6,7 @@ import ./src/catchment { Catchment }
 import ./src/doubts { Coverage, Doubts, are_thorough, touches_unknown }
 import ./src/flood { Flow, are_counted }
 import ./src/grid { Cell, Grid, GridError, given_at, index_at, is_acceptable, is_land, is_missing }
+import ./src/pit { Pit, is_under_water }
 import ./src/snap { Snap, has_stream_within }
 import ./src/streams { Stream, are_joined, drains_enough, is_drawn }
 
@@ -33,6 +34,7 @@ QueryError is Shown {
 pub type Terrain { grid: Grid, flow: Flow, counts: List<u32>, doubts: List<Doubts> }
   claim @flow.drains(@grid) and are_thorough(@doubts, @grid, @flow)
   claim @flow.fills_pits(@grid) and are_counted(@counts, @grid, @flow)
+  claim @grid.has_true_gaps()
 
 // Works out where the rain drains. The elevations go row by row from the top left, and `cell_size`
 // is the side of a square cell. An elevation is missing if it's NaN, or equal to `no_data`.
@@ -160,9 +162,16 @@ export fn Terrain.catchment_at(self, outlet: Cell) -> Catchment fails QueryError
   claim if succeeds { result.is_land_above(@grid, @flow, index_at(@grid, outlet)) }
   claim if succeeds { @is_marked(result.coverage, index_at(@grid, outlet)) }
   claim if succeeds and result.coverage == :complete { @is_enclosed(@grid.index_of(outlet)) }
+  claim if succeeds { @reports_pit(result.pit, index_at(@grid, outlet)) }
 
   index = @index_on_map(outlet)
-  Catchment.of(@grid, @flow, index, @doubts[index].coverage())
+  report = Pit.at(@grid, @flow, @counts, @doubts, index)
+  proof is_marked_rightly(self, index)
+  proof is_marked_rightly(
+    self,
+    if report is some(found) { index_at(@grid, found.spill) } else { index },
+  )
+  Catchment.of(@grid, @flow, index, @doubts[index].coverage(), report)
 }
 
 // Moves a point to the nearest cell of `streams(min_area)` that's within `radius`, and returns that
@@ -184,6 +193,7 @@ export fn Terrain.catchment_near(self, point: Cell, min_area: F64, radius: F64) 
   }
 
   claim if succeeds and result.1.coverage == :complete { @is_enclosed(@grid.index_of(result.0.to)) }
+  claim if succeeds { @reports_pit(result.1.pit, index_at(@grid, result.0.to)) }
 
   if not @grid.contains(point) { fail :outside_grid(point) }
   if not (min_area >= 0.0) { fail :bad_min_area }
@@ -205,6 +215,18 @@ spec fn Terrain.is_marked(self, coverage: Coverage, outlet: Int) -> Bool {
     and coverage == own.coverage()
     and coverage.is_true_of(@grid, @flow, outlet)
     and (coverage != :complete or @is_enclosed(outlet))
+}
+
+proof fn is_marked_rightly(terrain: Terrain, outlet: Int) {
+  require is_land(terrain.grid, outlet)
+  claim terrain.is_marked(terrain.doubts[outlet].coverage(), outlet)
+}
+
+// There's a report exactly if the point is under water, and it has the mark of the spill's
+// catchment.
+spec fn Terrain.reports_pit(self, report: Pit?, point: Int) -> Bool {
+  found = report else return not is_under_water(@grid, @flow, point)
+  found.is_true_of(@grid, @flow, point) and @is_marked(found.coverage, index_at(@grid, found.spill))
 }
 
 // No water comes to this cell from one that touches the edge or a gap.

@@ -199,6 +199,74 @@ test "a catchment is marked if a tie between heights could let in land from beyo
   expect catchment.coverage == :possibly_incomplete(Doubts { may_take_overflow: true })
 }
 
+test "a dry valley that's ringed by lower land is complete, and has no pit" {
+  catchment = drawn("0000000\n0999990\n0976790\n0975790\n0993990\n0000000").catchment_at(at(3, 3))
+  expect catchment.area == 400.0 and catchment.coverage == :complete and catchment.pit is none
+}
+
+const pond = """
+  0000000
+  0999990
+  0966690
+  0922290
+  0995990
+  0000000
+  """
+
+const pond_pit = Pit { depth: 3.0, spill: at(3, 4), area: 700.0, coverage: :complete }
+
+test "a point in a pond keeps its own catchment, and is told what the pond takes" {
+  terrain = drawn(pond)
+  catchment = terrain.catchment_at(at(2, 3))
+  expect catchment.area == 200.0 and catchment.coverage == :complete and catchment.pit == pond_pit
+  expect terrain.catchment_at(each(at(3, 4), at(2, 2))).pit is none
+}
+
+test "after a snap, the pit is that of the cell that the point moved to" {
+  (moved, catchment) = drawn(pond).catchment_near(at(3, 2), 500.0, 10.0)
+  expect moved == Snap { from: at(3, 2), to: at(3, 3), distance: 10.0 }
+  expect catchment.area == 600.0 and catchment.pit == pond_pit
+}
+
+test "a gap in a pond puts its spill in doubt, and isn't under water itself" {
+  terrain = drawn(pond.replace("666", "6.6"))
+  coverage = terrain.catchment_at(at(3, 4)).coverage
+  expect coverage is :possibly_incomplete(_)
+  expect terrain.catchment_at(at(2, 3)).pit == Pit { ..pond_pit, coverage }
+  expect terrain.catchment_at(at(3, 2)).pit is none
+}
+
+test "a pit may be as shallow or as deep as floats allow" {
+  (least, most) = (F32.from_bits(1), F32.max_value())
+  (bottom, rim, depth) = each((F32(0.0), least, F64(least)), (-most, most, 2.0 * F64(most)))
+  terrain = Terrain.new(3, 3, 1.0, [rim, rim, rim, rim, bottom, rim, rim, rim, rim], none)
+  expect terrain.catchment_at(at(1, 1)).pit?.depth == depth
+}
+
+test "a pit's report agrees with a check by hand" (landscape: Landscape, seed: Int) {
+  survey = surveys.generated(landscape, seed, 12)
+  terrain = terrain_of(survey)
+  filled = terrain.filled_elevations()
+
+  // A cell with no elevation has a depth of NaN, so it's neither under water nor dry.
+  depths = List.filled_by(filled.size, i => F64(filled[i]) - F64(survey.elevations[i]))
+  catchments = plain_catchments(terrain, survey)
+  for point, cells in catchments {
+    depth = depths[point.row * survey.columns + point.column]
+    if not (depth > 0.0) {
+      expect terrain.catchment_at(point).pit is none
+      continue
+    }
+
+    path = terrain.flow_path(point)
+    spill = path.filter(cell => depths[cell.row * survey.columns + cell.column] == 0.0)[0]
+    there = terrain.catchment_at(spill)
+    expect terrain.catchment_at(point).pit
+      == Pit { depth, spill, area: there.area, coverage: there.coverage }
+    expect cells.all(cell => catchments[spill].has(cell))
+  }
+}
+
 // The creek is in column 1, and the river in column 5.
 const creek_and_river = """
   nmnmlklmnopq

@@ -6,6 +6,7 @@ import ./doubts { Coverage }
 import ./flood { Flow }
 import ./grid { Cell, Direction, Grid, Kind, exact_area, index_at, is_gap, is_land, step }
 import ./outline { Boundary }
+import ./pit { Pit }
 
 // The land that drains through a cell, with that cell itself.
 pub data Catchment {
@@ -15,11 +16,20 @@ pub data Catchment {
   // The part of the area that lies in gaps in the survey.
   gap_area: F64,
   coverage: Coverage,
+  // This is given just if the outlet is under water.
+  pit: Pit?,
 }
 
-pub fn Catchment.of(grid: Grid, flow: Flow, outlet: Int, coverage: Coverage) -> Catchment {
+pub fn Catchment.of(
+  grid: Grid,
+  flow: Flow,
+  outlet: Int,
+  coverage: Coverage,
+  pit: Pit?,
+) -> Catchment {
   proved require flow.drains(grid) and is_land(grid, outlet)
   claim result.is_land_above(grid, flow, outlet) and result.coverage == coverage
+  claim identical(result.pit, pit)
 
   var cells = List<Cell>(), gap_count = 0, pending: List<Int> = [outlet]
   while pending.pop() is some(index) {
@@ -51,6 +61,7 @@ pub fn Catchment.of(grid: Grid, flow: Flow, outlet: Int, coverage: Coverage) -> 
     area: grid.area_of(cells.size),
     gap_area: grid.area_of(gap_count),
     coverage,
+    pit,
   }
 }
 
