@@ -7,3 +7,5 @@ cargo test --offline --quiet --manifest-path hosts/rust/Cargo.toml
 
 cargo run --offline --quiet --manifest-path hosts/rust/Cargo.toml -- valley 100 140 dist/map.bmp |
   grep 'The point moved'
+cargo run --offline --quiet --manifest-path hosts/rust/Cargo.toml -- valley 120 20 dist/map.bmp |
+  grep 'The point is in a pit'

@@ -41,9 +41,14 @@ fn run(args: &[String]) -> Result<(), Box<dyn Error>> {
         snap.distance, snap.to.column, snap.to.row
     );
     println!("{:.2} ha drains to it.", catchment.area / HECTARE);
-    match &catchment.coverage {
-        Coverage::Complete => println!("The catchment ends within the survey."),
-        Coverage::PossiblyIncomplete(why) => println!("The catchment may be incomplete: {why:?}"),
+    print_coverage(&catchment.coverage);
+    if let Some(pit) = &catchment.pit {
+        println!(
+            "The point is in a pit, {:.2} m deep there, which spills at column {}, row {}.",
+            pit.depth, pit.spill.column, pit.spill.row
+        );
+        println!("{:.2} ha drains to the spill.", pit.area / HECTARE);
+        print_coverage(&pit.coverage);
     }
 
     let mut picture = Picture::of(&land);
@@ -61,4 +66,11 @@ fn run(args: &[String]) -> Result<(), Box<dyn Error>> {
         picture.line(&corners, [220, 0, 0]);
     }
     Ok(fs::write(path, picture.to_bmp())?)
+}
+
+fn print_coverage(coverage: &Coverage) {
+    match coverage {
+        Coverage::Complete => println!("The catchment ends within the survey."),
+        Coverage::PossiblyIncomplete(why) => println!("The catchment may be incomplete: {why:?}"),
+    }
 }

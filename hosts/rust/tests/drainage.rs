@@ -28,6 +28,21 @@ fn a_pit_is_filled_and_no_data_is_left_out() {
 }
 
 #[test]
+fn a_point_in_a_pond_is_told_what_the_pond_takes() {
+    let rows = "0000000 0999990 0966690 0922290 0995990 0000000";
+    let digits = rows.chars().filter_map(|mark| mark.to_digit(10));
+    let elevations: Vec<_> = digits.map(|height| height as f32).collect();
+    let terrain = Terrain::new(7, 6, 10.0, &elevations, None).unwrap();
+
+    let (_, catchment) = terrain.catchment_near(&cell(3, 2), 500.0, 10.0).unwrap();
+    assert_eq!(catchment.area, 600.0);
+    let pit = catchment.pit.unwrap();
+    assert_eq!((pit.depth, pit.spill, pit.area), (3.0, cell(3, 4), 700.0));
+    assert_eq!(pit.coverage, Coverage::Complete);
+    assert_eq!(terrain.catchment_at(&cell(3, 4)).unwrap().pit, None);
+}
+
+#[test]
 fn a_bad_grid_is_refused_with_its_reason() {
     let error = Terrain::new(2, 2, 1.0, &[0.0; 3], None).unwrap_err();
     assert_eq!(error.to_string(), "expected 4 elevations, but got 3");
