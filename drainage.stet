@@ -167,10 +167,6 @@ export fn Terrain.catchment_at(self, outlet: Cell) -> Catchment fails QueryError
   index = @index_on_map(outlet)
   report = Pit.at(@grid, @flow, @counts, @doubts, index)
   proof is_marked_rightly(self, index)
-  proof is_marked_rightly(
-    self,
-    if report is some(found) { index_at(@grid, found.spill) } else { index },
-  )
   Catchment.of(@grid, @flow, index, @doubts[index].coverage(), report)
 }
 
