@@ -98,9 +98,9 @@ catchment. Streams that may drain more land than the map shows are purple.
   couldn't lie under such a lake, which can also shift surveyed land between catchments where heights are
   equal. On crops of whole-meter hills, up to about one complete catchment in 1,000 grew that way.
 
-On one core, a grid of 2,000 by 2,000 takes about a second, and 5,000 by 5,000 takes 7 to 10 seconds and
-30 to 40 bytes a cell. Pure noise of that size takes 26 seconds. A catchment that covers the whole of the
-larger grid takes under a second.
+On one core, a grid of 2,000 by 2,000 takes a second or two, and 5,000 by 5,000 takes 10 to 20 seconds and
+about 30 bytes a cell. Pure noise of that size takes about 40 seconds. A catchment that covers the whole of
+the larger grid takes under a second.
 
 ## What's proved, and what's tested
 Proved, for every grid:
