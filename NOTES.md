@@ -14,10 +14,23 @@
 6. A grid or a question that makes no sense is refused with a reason, and never gets a made-up answer.
 7. I'm told of a pit exactly when my point is under water, and the area at its spill includes all of my
    point's.
+8. A culvert's area is exactly the land whose water passes through it: its direct area, plus the areas of the
+   culverts that have it as their next.
+
+They all hold however the culverts lie: uphill, crossing, drowned or in a ring.
 
 ## Other rules
 - Water leaves a cell for the one of its eight neighbors that's steepest downhill. Ties go east, south,
   west, north, and then diagonally in the same turn.
+- A culvert's two ends are neighbors too. An end that fills higher than the other always drains through the
+  pipe, even from the border of the map.
+- Where the ends fill to the same height, the pipe is one more step, as long as the straight line between
+  them. That gives its distance on a flat and its slope in a pit. It's the last of equally steep ways down.
+- If a culvert's ends are side by side, water that steps from one to the other has passed through it.
+- Where water that's in doubt drops through a pipe, any steeper way down from that end is marked too, since a
+  lake that drowned both ends would send the water there.
+- A request is checked in this order: the grid, the radius, and then each culvert's ends in turn. Culverts are
+  numbered from 0. An end that's outside the grid or a repeat never puts an earlier one at fault.
 - A cell on the border of the map drains off it only if it has no lower neighbor, once the pits are filled.
 - On a flat, crossing a pit or a gap counts as no distance, so ground near one may drain through it.
 - A pit that could spill at two places of the same height spills at just one: the nearer to lower
