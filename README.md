@@ -37,7 +37,7 @@ fn main() -> Result<(), Box<dyn std::error::Error>> {
     if let Some(pit) = &catchment.pit {
         println!("it's {} m under water, in a pit that takes {} m²", pit.depth, pit.area);
     }
-    println!("{:?}", catchment.boundary.outline);
+    println!("{:?}", catchment.boundary.pieces[0].outline);
     Ok(())
 }
 ```

@@ -144,7 +144,8 @@ test "a catchment is exactly the land that drains to its cell" (landscape: Lands
     expect catchment.outlet == outlet and catchment.area == 100.0 * F64(cells.size)
     expect catchment.gap_area == 100.0 * F64(gap_count)
 
-    rings = [catchment.boundary.outline] + catchment.boundary.holes
+    expect catchment.boundary.pieces.size == 1
+    rings = catchment.boundary.pieces.flat_map(piece => [piece.outline] + piece.holes)
     for row in 0..survey.rows {
       for column in 0..survey.columns {
         is_inside = rings.sum(ring => crossings(ring, at(column, row))) % 2 == 1

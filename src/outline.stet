@@ -1,6 +1,6 @@
 // Traces the boundary of a set of cells, along the cells' sides.
 
-part proofs/outline
+part pieces, proofs/outline
 
 import ./grid { Cell }
 
@@ -8,12 +8,18 @@ import ./grid { Cell }
 // r and r + 1.
 pub data Corner { x: Int, y: Int }
 
-// A polygon. Each ring lists only the corners where it turns, and ends with its first one again.
-// Rings never cross, but they can touch where cells meet at just a corner.
 pub data Boundary {
+  // First the piece that holds the point, and then the rest by their first cells, row by row.
+  pieces: List<Piece>,
+}
+
+// A polygon around cells that are joined by their sides or their corners. Each ring lists only the
+// corners where it turns, and ends with its first one again. Rings never cross, but they can touch
+// where cells meet at just a corner.
+pub data Piece {
   // Clockwise, when row 0 is drawn at the top.
   outline: List<Corner>,
-  // Counterclockwise. These are rare, and go round land that drains out between two diagonal cells.
+  // Counterclockwise. These go round land that drains out by a pipe, or between two diagonal cells.
   holes: List<List<Corner>>,
 }
 
@@ -21,12 +27,12 @@ pub data Boundary {
 type Mask { left: Int, top: Int, columns: Int, rows: Int, states: List<State> }
 type State = outside | inside | top_traced
 
-// The cells have to be joined to each other, by their sides or their corners.
+// The piece that holds `cells[0]` comes first.
 pub fn trace(cells: [Cell]) -> Boundary {
   require not cells.is_empty()
   claim result.goes_round(cells)
 
-  // Each ring runs along the top of some cell, and the first that a scan meets is the outer one.
+  // Each ring runs along the top of some cell.
   var mask = Mask.of(cells), rings = List<List<Corner>>()
   spec frame = mask
   for y in mask.top..mask.top + mask.rows {
@@ -47,8 +53,7 @@ pub fn trace(cells: [Cell]) -> Boundary {
     if side.is_edge_of(cells) { leads_to_a_top(mask, cells, rings, side) }
   }
 
-  outline = rings.remove(0)
-  Boundary { outline, holes: rings }
+  Boundary { pieces: gather(rings, cells[0]) }
 }
 
 fn Mask.of(cells: [Cell]) -> Mask {
@@ -153,9 +158,16 @@ pub spec data Side { x: Int, y: Int, dx: Int, dy: Int }
 // The rings are closed, and run along the sides of cells. They pass once along each side that has
 // one of `cells` on its right and none on its left, and along no other.
 pub spec fn Boundary.goes_round(self, cells: [Cell]) -> Bool {
-  rings = [@outline] + @holes
-  (every ring in rings { is_closed(ring) })
-    and every side: Side { passes(rings, side) == Int(side.is_edge_of(cells)) }
+  (every piece in @pieces { piece.has_closed_rings() })
+    and every side: Side { pieces_pass(@pieces, side) == Int(side.is_edge_of(cells)) }
+}
+
+spec fn Piece.has_closed_rings(self) -> Bool {
+  is_closed(@outline) and every hole in @holes { is_closed(hole) }
+}
+
+spec fn pieces_pass(pieces: [Piece], side: Side) -> Int {
+  pieces.sum(piece => ring_passes(piece.outline, side) + passes(piece.holes, side))
 }
 
 spec fn is_closed(ring: [Corner]) -> Bool { is_square(ring) and ring[0] == ring[ring.size - 1] }

@@ -60,10 +60,11 @@ fn run(args: &[String]) -> Result<(), Box<dyn Error>> {
         };
         picture.line(&stream.cells.iter().map(middle).collect::<Vec<_>>(), color);
     }
-    let boundary = &catchment.boundary;
-    for ring in boundary.holes.iter().chain([&boundary.outline]) {
-        let corners: Vec<_> = ring.iter().map(|at| (at.x as f64, at.y as f64)).collect();
-        picture.line(&corners, [220, 0, 0]);
+    for piece in &catchment.boundary.pieces {
+        for ring in piece.holes.iter().chain([&piece.outline]) {
+            let corners: Vec<_> = ring.iter().map(|at| (at.x as f64, at.y as f64)).collect();
+            picture.line(&corners, [220, 0, 0]);
+        }
     }
     Ok(fs::write(path, picture.to_bmp())?)
 }

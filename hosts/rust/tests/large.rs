@@ -33,8 +33,8 @@ fn exercise(name: &str, land: Land) {
         start.elapsed()
     );
 
-    let boundary = &catchment.boundary;
-    let rings = boundary.holes.iter().chain([&boundary.outline]);
+    let pieces = catchment.boundary.pieces.iter();
+    let rings = pieces.flat_map(|piece| piece.holes.iter().chain([&piece.outline]));
     let enclosed: i64 = rings.map(|ring| enclosed_cells(ring)).sum();
     assert_eq!(catchment.area, largest.area);
     assert_eq!(catchment.area, enclosed as f64 * CELL_SIZE * CELL_SIZE);
