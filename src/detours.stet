@@ -82,6 +82,8 @@ fn Detours.fan_out(edit self, grid: Grid, flow: Flow, index: Int) {
   is_flat = flow.is_flat(grid, index)
   for way in Direction.all {
     neighbor = grid.neighbor(index, way)
+    if neighbor == index { continue }
+
     is_level = grid.is_on_map(neighbor) and flow.levels[neighbor] == flow.levels[index]
     if is_level and (is_flat or flow.is_filled(grid, neighbor)) {
       @marks[neighbor].is_detour = true

@@ -116,6 +116,10 @@ fn has_lower_way(passes: [Pass], pass: Pass) -> Bool {
   }
 }
 
+fn neighbors(grid: Grid, index: Int) -> List<Int> {
+  Direction.all.map(way => grid.neighbor(index, way)).filter(other => other != index)
+}
+
 // Marks the lowest passes, then each flat that's in doubt, and then all that lies downstream.
 fn plain_overflows(grid: Grid, flow: Flow) -> List<Bool> {
   var marks = List.filled(grid.size(), false)
@@ -127,7 +131,7 @@ fn plain_overflows(grid: Grid, flow: Flow) -> List<Bool> {
   loop {
     before = copy marks
     for index in flow.order {
-      around = Direction.all.map(way => grid.neighbor(index, way))
+      around = neighbors(grid, index)
       land = around.filter(other => grid.is_on_map(other))
       is_exposed = (around + [Int(index)]).any(other => grid.kinds[other] != :surveyed)
       if (marks[index] or is_exposed)
@@ -198,7 +202,7 @@ fn plain_overflows_with_ties(grid: Grid, flow: Flow) -> List<Bool> {
   loop {
     before = (copy marks, in_doubt.size, awash.size)
     for index in flow.order.reversed().map(each => Int(each)) {
-      around = Direction.all.map(way => grid.neighbor(index, way))
+      around = neighbors(grid, index)
       is_exposed = (around + [index]).any(other => grid.kinds[other] != :surveyed)
       if not (is_exposed or marks[index] or in_doubt.has(index)) { continue }
 

@@ -73,7 +73,8 @@ data Candidate {
 
 fn Candidate.climbing(grid: Grid, index: Int, way: Direction) -> Candidate {
   height = grid.ground[grid.neighbor(index, way)]
-  Candidate { height, cost: (grid.ground[index] - height) / way.length, index: u32(index) }
+  cost = (grid.ground[index] - height) / grid.step_length(index, way)
+  Candidate { height, cost, index: u32(index) }
 }
 
 // The flood goes down into a pit by the steepest way, so the pit's water climbs out along cells
@@ -196,7 +197,13 @@ fn Flood.take_cell(edit self, grid: Grid, index: u32) {
   claim @stages[index] == :taken and @untaken_count() < (old self).untaken_count()
   claim every i in 0..@stages.size { i == index or @stages[i] == (old @stages)[i] }
 
-  if @steepest_descent(grid, index) is some(way) { @flow.directions[index] = way }
+  other_end = grid.neighbor(index, :pipe)
+  if @stages[other_end] == :taken and @flow.levels[other_end] < @flow.levels[index] {
+    @flow.directions[index] = :pipe
+  } else if @steepest_descent(grid, index) is some(way) {
+    @flow.directions[index] = way
+  }
+
   @stages[index] = :taken
   @flow.ranks = proof_only(replaced(@flow.ranks, index, @flow.order.size))
   @flow.order.push(index)
@@ -237,7 +244,7 @@ fn Flood.spread_from(edit self, grid: Grid, index: Int) {
     distance: F32 = if ground > level {
       0.0
     } else if ground == grid.ground[index] {
-      @distances[index] + way.length
+      @distances[index] + grid.step_length(index, way)
     } else {
       @spill_distance
     }
@@ -266,23 +273,23 @@ fn Flood.steepest_descent(self, grid: Grid, index: Int) -> Direction? {
     if @stages[neighbor] != :taken { continue }
 
     height = if grid.kinds[neighbor] == :gap { levels[neighbor] } else { grid.ground[neighbor] }
-    fall = (levels[neighbor] < levels[index], slope(grid.ground[index], height, way))
+    fall = (levels[neighbor] < levels[index], slope(grid, index, way, height))
     if fall > best_fall { (best, best_fall) = (way, fall) }
   }
 
   best
 }
 
-fn slope(top: F32, bottom: F32, way: Direction) -> F64 {
-  (F64(top) - F64(bottom)) / F64(way.length)
+fn slope(grid: Grid, top: Int, way: Direction, bottom: F32) -> F64 {
+  (F64(grid.ground[top]) - F64(bottom)) / F64(grid.step_length(top, way))
 }
 
 // Whether water would run down from a cell by one of these two ways, but a lake's water would climb
 // to it by the other. That takes slopes that are equal, or that differ only by rounding.
 pub fn are_rival_ways(grid: Grid, top: Int, a: Direction, b: Direction) -> Bool {
   (foot_a, foot_b) = (grid.neighbor(top, a), grid.neighbor(top, b))
-  slope_a = slope(grid.ground[top], grid.ground[foot_a], a)
-  slope_b = slope(grid.ground[top], grid.ground[foot_b], b)
+  slope_a = slope(grid, top, a, grid.ground[foot_a])
+  slope_b = slope(grid, top, b, grid.ground[foot_b])
   falls_by_a = slope_a > slope_b or slope_a == slope_b and Int(a) < Int(b)
   climb_a = Candidate.climbing(grid, foot_a, a.opposite())
   climb_b = Candidate.climbing(grid, foot_b, b.opposite())

@@ -2,11 +2,11 @@ import random
 import ./grid { Cell }
 import ./surveys { Landscape, Survey }
 
-// Draws the way that water leaves each cell.
-fn arrows(picture: Str) -> Text {
-  grid = surveys.drawn(picture).grid()
+// Draws the way that water leaves each cell, with an o for a pipe.
+fn arrows(picture: Str, pipes: [(Cell, Cell)] = []) -> Text {
+  grid = Survey { ..surveys.drawn(picture), pipes }.grid()
   flow = Flow.new(grid)
-  marks = "→↓←↑↘↙↖↗".char_list()
+  marks = "→↓←↑↘↙↖↗o".char_list()
   var lines = List<Text>()
   for row in 0..grid.rows {
     lines.push("")
@@ -40,12 +40,12 @@ fn plain_levels(grid: Grid) -> List<F32> {
 }
 
 test "pits are filled to where they spill, and no higher" (landscape: Landscape, seed: Int) {
-  grid = surveys.generated(landscape, seed, 14).grid()
+  grid = surveys.generated(landscape, seed, 14).bare_and_piped(seed).grid()
   expect Flow.new(grid).levels == plain_levels(grid)
 }
 
 test "water from every cell leaves the map, and never climbs" (landscape: Landscape, seed: Int) {
-  grid = surveys.generated(landscape, seed, 20).grid()
+  grid = surveys.generated(landscape, seed, 20).bare_and_piped(seed).grid()
   flow = Flow.new(grid)
   var is_drained = grid.kinds.map(kind => kind == :off_map), level = -F32.infinity()
   for index in flow.order {
@@ -110,7 +110,7 @@ fn plain_distances(grid: Grid, levels: [F32]) -> List<F64> {
 
 test "water crosses each dead flat by a shortest way" (landscape: Landscape, seed: Int) {
   // Filling the pits first turns each of them into a dead flat, with a ragged shore and islands.
-  survey = surveys.generated(landscape, seed, 24)
+  survey = surveys.generated(landscape, seed, 24).bare_and_piped(seed)
   unfilled = survey.grid()
   levels = plain_levels(unfilled)
   elevations = List.filled_by(survey.elevations.size, i => {
@@ -143,10 +143,11 @@ const ways: List<Direction> = [
   :south_west,
   :north_west,
   :north_east,
+  :pipe,
 ]
 
 test "water on a slope takes the first of the steepest ways" (landscape: Landscape, seed: Int) {
-  grid = surveys.generated(landscape, seed, 14).grid()
+  grid = surveys.generated(landscape, seed, 14).bare_and_piped(seed).grid()
   flow = Flow.new(grid)
   levels = plain_levels(grid)
   for index in flow.order {
@@ -158,7 +159,10 @@ test "water on a slope takes the first of the steepest ways" (landscape: Landsca
       (F64(height) - F64(levels[index])) / F64(F32(step_length(grid, index, neighbor)))
     })
 
-    if steepest is some(neighbor) {
+    other_end = grid.neighbor(index, :pipe)
+    if levels[other_end] < levels[index] {
+      expect flow.receiver(grid, index) == other_end
+    } else if steepest is some(neighbor) {
       expect flow.receiver(grid, index) == neighbor
     } else if grid.way_off(index) is not none {
       expect not grid.is_on_map(flow.receiver(grid, index))
@@ -204,7 +208,7 @@ test "in a pit, water runs down the real ground, except on its way out" (
   landscape: Landscape,
   seed: Int,
 ) {
-  grid = surveys.generated(landscape, seed, 20).grid()
+  grid = surveys.generated(landscape, seed, 20).bare_and_piped(seed).grid()
   flow = Flow.new(grid)
   levels = plain_levels(grid)
   for index in flow.order {
@@ -276,7 +280,7 @@ test "the extremes of a float don't upset the slopes" {
 }
 
 test "each cell counts the drops that pass through it" (landscape: Landscape, seed: Int) {
-  grid = surveys.generated(landscape, seed, 14).grid()
+  grid = surveys.generated(landscape, seed, 14).bare_and_piped(seed).grid()
   flow = Flow.new(grid)
   var drops = List.filled(grid.size(), u32(0))
   for start in 0..grid.size() {
@@ -288,4 +292,20 @@ test "each cell counts the drops that pass through it" (landscape: Landscape, se
   }
 
   expect flow.accumulate(grid) == drops
+}
+
+fn pipe_in_row_1(from: Int, to: Int) -> (Cell, Cell) {
+  (Cell { column: from, row: 1 }, Cell { column: to, row: 1 })
+}
+
+test "the higher end drains through its pipe, however steep another way is" {
+  expect arrows("99999\n08997\n99999", [pipe_in_row_1(1, 4)]).lines()[1] == "←o←→→"
+}
+
+test "on a flat, a pipe is as long as the line between its ends" {
+  picture = "99999999\n55559995\n99999999"
+  expect arrows(picture, [pipe_in_row_1(3, 7)]).lines()[1].starts_with("←←←←")
+  expect arrows(picture.replace("59995", "55995"), [pipe_in_row_1(4, 7)])
+    .lines()[1]
+    .starts_with("←←←←o")
 }

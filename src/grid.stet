@@ -2,7 +2,7 @@
 //
 // Cells are stored row by row, with a margin of one cell all round. The margin is off the map, so
 // every cell on the map has eight neighbors. An *index* is a position in that layout, and a Cell is
-// a position as the caller counts it.
+// a position as the caller counts it. The end of a pipe has a ninth neighbor, its other end.
 
 part proofs/grid
 
@@ -30,7 +30,8 @@ GridError is Shown {
   }
 }
 
-// Where there's a choice between equals, the earliest row here wins.
+// Where there's a choice between equals, the earliest row here wins. Where `pipe` leads, and how
+// far, depends on the cell, so ask the grid. From a cell with no pipe, it leads back to that cell.
 pub table Direction | columns: Int | rows: Int | length: F32 {
   east              | 1            | 0         | 1.0
   south             | 0            | 1         | 1.0
@@ -40,6 +41,7 @@ pub table Direction | columns: Int | rows: Int | length: F32 {
   south_west        | -1           | 1         | 1.4142135
   north_west        | -1           | -1        | 1.4142135
   north_east        | 1            | -1        | 1.4142135
+  pipe              | 0            | 0         | 0.0
 }
 
 pub table Direction.opposite(self) -> Direction {
@@ -51,6 +53,7 @@ pub table Direction.opposite(self) -> Direction {
   :south_west => :north_east
   :north_west => :south_east
   :north_east => :south_west
+  :pipe       => :pipe
 }
 
 // A `gap` has no elevation, but surveyed land encloses it. Missing data that reaches the grid's
@@ -64,11 +67,16 @@ pub type Grid {
   pub readonly kinds: List<Kind>,
   // A cell with no elevation is bottomless, so that the flood fills a gap as it would a pit.
   pub readonly ground: List<F32>,
+  // For the index of each end of a pipe, that of the other.
+  other_ends: Map<Int, Int>,
 }
   claim @kinds.size == (@columns + 2) * (@rows + 2) and @kinds.size <= max_indexes
   claim @ground.size == @kinds.size and every height in @ground { not height.is_nan() }
   claim @cell_size > 0.0 and @cell_size * @cell_size > 0.0 and (@cell_size * @cell_size).is_finite()
   claim has_margin(@kinds, @columns, @rows)
+  claim every end, other in @other_ends {
+    is_kind(@kinds, end, :surveyed) and @other_ends.get(other) == end
+  }
 
 // Indexes and counts of cells are kept in 32 bits, which halves the memory that they take.
 const max_indexes = (1 << 32) - 1
@@ -120,8 +128,19 @@ pub fn Grid.new(columns: Size, rows: Size, cell_size: F64, elevations: [F32], no
   }
 
   remove_open_gaps(edit kinds, stride)
-  Grid { columns, rows, cell_size, kinds, ground }
+  Grid { columns, rows, cell_size, kinds, ground, other_ends: Map() }
 }
+
+// Makes two cells neighbors.
+pub fn Grid.lay_pipe(edit self, a: Int, b: Int) {
+  require @kinds.get(a) == Kind.surveyed, @kinds.get(b) == Kind.surveyed
+  require a != b, not @has_pipe(a), not @has_pipe(b)
+
+  @other_ends[a] = b
+  @other_ends[b] = a
+}
+
+pub fn Grid.has_pipe(self, index: Int) -> Bool { @other_ends.has(index) }
 
 // Takes off the map each gap that's joined to the margin, even by a corner.
 fn remove_open_gaps(edit kinds: [Kind], stride: Int) {
@@ -194,7 +213,20 @@ pub fn Grid.cell_at(self, index: Int) -> Cell {
   Cell { column: index % (@columns + 2) - 1, row: index / (@columns + 2) - 1 }
 }
 
-pub fn Grid.neighbor(self, index: Int, way: Direction) -> Int { index + offset(way, @columns + 2) }
+pub fn Grid.neighbor(self, index: Int, way: Direction) -> Int {
+  if way == :pipe { @other_ends.get(index) else index } else { index + offset(way, @columns + 2) }
+}
+
+// How far that neighbor is, in cells.
+pub fn Grid.step_length(self, index: Int, way: Direction) -> F32 {
+  if way != :pipe { return way.length }
+  F32(F64(squared_distance(@cell_at(index), @cell_at(@neighbor(index, way)))).sqrt())
+}
+
+pub fn squared_distance(a: Cell, b: Cell) -> Int {
+  (across, down) = (a.column - b.column, a.row - b.row)
+  across * across + down * down
+}
 
 pub fn Grid.is_on_map(self, index: Int) -> Bool { @kinds[index] != :off_map }
 
@@ -221,6 +253,7 @@ pub spec fn is_land(grid: Grid, index: Int) -> Bool {
 }
 
 pub spec fn step(grid: Grid, index: Int, way: Direction) -> Int {
+  if way == :pipe { return grid.other_ends.get(index) else index }
   index + way.rows * (grid.columns + 2) + way.columns
 }
 

@@ -2,7 +2,7 @@
 
 part proofs/snap
 
-import ./grid { Cell, Grid, index_at, rounding }
+import ./grid { Cell, Grid, index_at, rounding, squared_distance }
 import ./streams { drains_enough, is_stream }
 
 // Where a point was moved. If it was already on a stream, the cells are the same.
@@ -115,11 +115,6 @@ fn nearest_stream(grid: Grid, counts: [u32], min_area: F64, point: Cell, reach: 
   }
 
   best
-}
-
-fn squared_distance(a: Cell, b: Cell) -> Int {
-  (across, down) = (a.column - b.column, a.row - b.row)
-  across * across + down * down
 }
 
 pub spec fn has_stream_within(

@@ -1,9 +1,9 @@
 // Made-up surveys for the tests.
 
 import random
-import ./grid { Grid }
+import ./grid { Cell, Grid }
 
-pub data Survey { columns: Size, rows: Size, elevations: List<F32> }
+pub data Survey { columns: Size, rows: Size, elevations: List<F32>, pipes: List<(Cell, Cell)> = [] }
 
 // Reads a picture with a character for each cell. Elevations run from 0 to 9 and then from a to z,
 // and a dot is missing data.
@@ -72,4 +72,31 @@ pub fn walled(seed: Int) -> Survey {
   Survey { columns, rows, elevations }
 }
 
-pub fn Survey.grid(self) -> Grid { Grid.new(@columns, @rows, 10.0, @elevations, none) }
+// The same land, with a few pipes or many. They lie anyhow: about half are short, and some of those
+// join cells that are side by side.
+pub fn Survey.piped(self, seed: Int) -> Survey {
+  var rng = random.new(~seed), pipes = List<(Cell, Cell)>()
+  var free = List.filled_by(@elevations.size, i => Cell { column: i % @columns, row: i / @columns })
+  free.retain(cell => not @elevations[cell.row * @columns + cell.column].is_nan())
+  rng.shuffle(edit free)
+  for _ in 0..=rng.below(2 << rng.below(4)) {
+    a = free.pop() else break
+    reach = if rng.chance(0.5) { 2 } else { @columns + @rows }
+    at = free.find_where(b => max((a.column - b.column).abs(), (a.row - b.row).abs()) <= reach)
+      else continue
+    pipes.push((a, free.remove(at)))
+  }
+
+  Survey { ..self, pipes }
+}
+
+// The test runs once with each.
+pub fn Survey.bare_and_piped(self, seed: Int) -> Survey {
+  if each(false, true) { @piped(seed) } else { self }
+}
+
+pub fn Survey.grid(self) -> Grid {
+  var grid = Grid.new(@columns, @rows, 10.0, @elevations, none)
+  for (a, b) in @pipes { grid.lay_pipe(grid.index_of(a), grid.index_of(b)) }
+  grid
+}
