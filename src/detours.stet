@@ -2,9 +2,10 @@
 //
 // The flood would then come to the same land from another side. Where all heights differ, it still
 // joins up the same cells, though water may run along them the other way. But it can settle a tie
-// differently, and there are two kinds: a fork, and two ways down that are equally steep.
+// differently, and there are two kinds: a fork, and two ways down that are equally steep. It
+// can also drown a pipe, whose upper end then drains by the steepest way like any other cell.
 
-import ./flood { Flow, are_rival_ways }
+import ./flood { Flow, are_rival_ways, is_steeper }
 import ./grid { Direction, Grid }
 
 data Marks {
@@ -69,7 +70,7 @@ pub fn Detours.search_from(edit self, grid: Grid, flow: Flow, start: Int) {
     if not grid.is_on_map(receiver) { continue }
     @reach(receiver)
     if grid.ground[index] > grid.ground[receiver] {
-      @take_rivals(grid, index, way)
+      @take_rivals(grid, index, way, is_forced: way == :pipe and not flow.is_flat(grid, index))
     } else if grid.ground[index] < grid.ground[receiver] {
       @take_rivals(grid, receiver, way.opposite())
     }
@@ -92,12 +93,15 @@ fn Detours.fan_out(edit self, grid: Grid, flow: Flow, index: Int) {
   }
 }
 
-// Takes each way down from `top` that water could use in place of the way `down`.
-fn Detours.take_rivals(edit self, grid: Grid, top: Int, down: Direction) {
+// Takes each way down from `top` that water could use in place of the way `down`. That one
+// `is_forced` if water takes it now however steep the others are.
+fn Detours.take_rivals(edit self, grid: Grid, top: Int, down: Direction, is_forced: Bool = false) {
   for way in Direction.all {
     foot = grid.neighbor(top, way)
     is_lower = grid.kinds[foot] == :surveyed and grid.ground[foot] < grid.ground[top]
-    if is_lower and are_rival_ways(grid, top, down, way) {
+    if not is_lower or foot == grid.neighbor(top, down) { continue }
+
+    if are_rival_ways(grid, top, down, way) or is_forced and is_steeper(grid, top, way, down) {
       @marks[foot].is_detour = true
       @reach(foot)
     }

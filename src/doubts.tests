@@ -77,6 +77,22 @@ test "so is a far outlet of that flat, which only drains cells near to it" {
   expect doubts_at(picture, 10, 4) == Doubts { may_take_overflow: true }
 }
 
+test "a lake could drown a pipe, and send water by a steeper way" {
+  // Water from the west edge drops from the 7 through the pipe, and passes the valley below it by.
+  survey = Survey {
+    ..surveys.drawn("0000000\nzzzzzz0\n9874210\nzzzzzz0\n0000000"),
+    pipes: [(Cell { column: 2, row: 2 }, Cell { column: 5, row: 2 })],
+  }
+
+  grid = survey.grid()
+  valley = grid.index_of(Cell { column: 3, row: 2 })
+  expect find(grid, Flow.new(grid))[valley] == Doubts { may_take_overflow: true }
+
+  // Here a lake's only way out is in the west, and its water climbs to the 7 by that valley.
+  wider = dammed(survey, Cell { column: -1, row: 2 }).grid()
+  expect fed_from_beyond(grid, wider)[same_place(grid, wider, valley)]
+}
+
 // Two surveyed neighbors whose water first meets missing data at different cells, their `exits`.
 data Pass { sides: [Int; 2], exits: [Int; 2], level: F32 }
 
@@ -175,10 +191,11 @@ fn has_twin(grid: Grid, flow: Flow, start: Int) -> Bool {
 }
 
 // The cells below `top` that come before `foot` for falling water and after it for the flood, or
-// the other way round. Water settles a tie by direction, and the flood row by row.
-fn plain_rivals(grid: Grid, top: Int, foot: Int) -> List<Int> {
+// the other way round. Water settles a tie by direction, and the flood row by row. If it `drops`
+// to `foot` by a pipe, so do all that are steeper.
+fn plain_rivals(grid: Grid, top: Int, foot: Int, drops: Bool = false) -> List<Int> {
   lower = Direction.all
-    .map(way => (grid.neighbor(top, way), way.length))
+    .map(way => (grid.neighbor(top, way), grid.step_length(top, way)))
     .filter(((cell, _)) => grid.ground[cell] < grid.ground[top])
   falls = lower
     .sorted_by(((cell, length)) => (F64(grid.ground[cell]) - F64(grid.ground[top])) / F64(length))
@@ -187,7 +204,9 @@ fn plain_rivals(grid: Grid, top: Int, foot: Int) -> List<Int> {
     .sorted_by(((cell, length)) => ((grid.ground[cell] - grid.ground[top]) / length, cell))
     .map(((cell, _)) => cell)
   falls.filter(cell => {
-    grid.kinds[cell] == :surveyed and precedes(falls, cell, foot) != precedes(climbs, cell, foot)
+    grid.kinds[cell] == :surveyed
+      and (precedes(falls, cell, foot) != precedes(climbs, cell, foot)
+        or drops and precedes(falls, cell, foot))
   })
 }
 
@@ -222,7 +241,8 @@ fn plain_overflows_with_ties(grid: Grid, flow: Flow) -> List<Bool> {
       if not grid.is_on_map(next) { continue }
       in_doubt.add(next)
       if marks[index] { marks[next] = true }
-      for rival in plain_rivals(grid, index, next) + plain_rivals(grid, next, index) {
+      drops = next == grid.neighbor(index, :pipe) and flow.levels[next] < flow.levels[index]
+      for rival in plain_rivals(grid, index, next, drops) + plain_rivals(grid, next, index) {
         marks[rival] = true
       }
     }
@@ -233,7 +253,8 @@ fn plain_overflows_with_ties(grid: Grid, flow: Flow) -> List<Bool> {
 
 // The test that extends the survey seldom sees a mark that's missing, and never one too many.
 test "the overflow mark is just where a plain search puts it" (landscape: Landscape, seed: Int) {
-  for grid in [surveys.generated(landscape, seed, 12).grid(), surveys.walled(seed).grid()] {
+  for survey in [surveys.generated(landscape, seed, 12), surveys.walled(seed)] {
+    grid = survey.bare_and_piped(seed).grid()
     flow = Flow.new(grid)
     expect find(grid, flow).map(doubts => doubts.may_take_overflow)
       == plain_overflows_with_ties(grid, flow)
@@ -296,7 +317,21 @@ fn extended(survey: Survey, margin: Int, seed: Int) -> Survey {
     }
   }
 
-  Survey { columns: survey.columns + 2 * margin, rows: survey.rows + 2 * margin, elevations }
+  Survey {
+    columns: survey.columns + 2 * margin,
+    rows: survey.rows + 2 * margin,
+    elevations,
+    pipes: shifted(survey.pipes, margin),
+  }
+}
+
+fn shifted(pipes: [(Cell, Cell)], margin: Int) -> List<(Cell, Cell)> {
+  pipes.map(
+    ((a, b)) => (
+      Cell { column: a.column + margin, row: a.row + margin },
+      Cell { column: b.column + margin, row: b.row + margin },
+    )
+  )
 }
 
 // For each index, the cells whose water passes through it. They're counted from `margin` cells in,
@@ -318,8 +353,9 @@ fn plain_catchments(grid: Grid, flow: Flow, margin: Int) -> List<List<Cell>> {
 // This asks for more than the mark promises, which `expect_no_land_from_beyond` tests at every
 // point. Under a lake, level ground that was already surveyed can be shared out another way, so
 // where some heights are equal, this leaves out a point that a lake in the larger survey rises to.
+// So can the water at a pipe's upper end, so it also leaves out a survey that drowns one.
 fn expect_complete_catchments_hold(landscape: Landscape, seed: Int) {
-  survey = surveys.generated(landscape, seed, 20)
+  survey = surveys.generated(landscape, seed, 20).bare_and_piped(seed)
   grid = survey.grid()
   flow = Flow.new(grid)
   (catchments, doubts) = (plain_catchments(grid, flow, 0), find(grid, flow))
@@ -329,6 +365,15 @@ fn expect_complete_catchments_hold(landscape: Landscape, seed: Int) {
   for attempt in 0..4 {
     wider = extended(survey, 2, seed +% attempt).grid()
     wider_flow = Flow.new(wider)
+    drowns_a_pipe = flow.order.any(index => {
+      flow.directions[index] == :pipe
+        and not flow.is_flat(grid, index)
+        and wider_flow.levels[same_place(grid, wider, flow.receiver(grid, index))]
+          >= flow.levels[index]
+    })
+
+    if drowns_a_pipe { continue }
+
     wider_catchments = plain_catchments(wider, wider_flow, 2)
     for index in flow.order {
       if doubts[index].coverage() != :complete { continue }
@@ -372,7 +417,12 @@ fn dammed(survey: Survey, notch: Cell) -> Survey {
     }
   }
 
-  Survey { columns: survey.columns + 2, rows: survey.rows + 2, elevations }
+  Survey {
+    columns: survey.columns + 2,
+    rows: survey.rows + 2,
+    elevations,
+    pipes: shifted(survey.pipes, 1),
+  }
 }
 
 // For each index of `wider`, whether water comes to it from land that `grid` has no elevation for.
@@ -426,6 +476,14 @@ test "nor does one among walls, in whole meters" (seed: Int) {
   var rng = random.new(seed)
   for _ in 0..10 {
     expect_no_land_from_beyond(surveys.walled(rng.below(1 << 40)), seed)
+  }
+}
+
+test "nor does one among pipes" (landscape: Landscape, seed: Int) {
+  var rng = random.new(seed)
+  expect_no_land_from_beyond(surveys.generated(landscape, seed, 16).piped(seed), seed)
+  for _ in 0..10 {
+    expect_no_land_from_beyond(surveys.walled(rng.below(1 << 40)).piped(rng.below(1 << 40)), seed)
   }
 }
 

@@ -288,12 +288,16 @@ fn slope(grid: Grid, top: Int, way: Direction, bottom: F32) -> F64 {
 // to it by the other. That takes slopes that are equal, or that differ only by rounding.
 pub fn are_rival_ways(grid: Grid, top: Int, a: Direction, b: Direction) -> Bool {
   (foot_a, foot_b) = (grid.neighbor(top, a), grid.neighbor(top, b))
-  slope_a = slope(grid, top, a, grid.ground[foot_a])
-  slope_b = slope(grid, top, b, grid.ground[foot_b])
-  falls_by_a = slope_a > slope_b or slope_a == slope_b and Int(a) < Int(b)
   climb_a = Candidate.climbing(grid, foot_a, a.opposite())
   climb_b = Candidate.climbing(grid, foot_b, b.opposite())
-  falls_by_a != is_before(climb_a, climb_b)
+  is_steeper(grid, top, a, b) != is_before(climb_a, climb_b)
+}
+
+// Of two ways down that are equally steep, the earlier direction counts as the steeper.
+pub fn is_steeper(grid: Grid, top: Int, a: Direction, b: Direction) -> Bool {
+  slope_a = slope(grid, top, a, grid.ground[grid.neighbor(top, a)])
+  slope_b = slope(grid, top, b, grid.ground[grid.neighbor(top, b)])
+  slope_a > slope_b or slope_a == slope_b and Int(a) < Int(b)
 }
 
 // The cell that this one drains into, which may be off the map.
