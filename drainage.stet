@@ -7,6 +7,7 @@ import ./src/doubts { Coverage, Doubts, are_thorough, touches_unknown }
 import ./src/flood { Flow, are_counted }
 import ./src/grid { Cell, Grid, GridError, given_at, index_at, is_acceptable, is_land, is_missing }
 import ./src/pit { Pit, is_under_water }
+import ./src/placing { Culvert, CulvertError, Placement }
 import ./src/snap { Snap, has_stream_within }
 import ./src/streams { Stream, are_joined, drains_enough, is_drawn }
 
@@ -31,7 +32,13 @@ QueryError is Shown {
 }
 
 // An elevation grid whose drainage has been worked out. It never changes, so threads can share it.
-pub type Terrain { grid: Grid, flow: Flow, counts: List<u32>, doubts: List<Doubts> }
+pub type Terrain {
+  grid: Grid,
+  flow: Flow,
+  counts: List<u32>,
+  doubts: List<Doubts>,
+  placements: List<Placement>,
+}
   claim @flow.drains(@grid) and are_thorough(@doubts, @grid, @flow)
   claim @flow.fills_pits(@grid) and are_counted(@counts, @grid, @flow)
   claim @grid.has_true_gaps()
@@ -52,9 +59,44 @@ export fn Terrain.new(
     result.grid.shows(elevations, no_data) and result.grid.has_true_gaps()
   }
 
-  grid = Grid.new(columns, rows, cell_size, elevations, no_data)
+  Terrain.of(Grid.new(columns, rows, cell_size, elevations, no_data), [])
+}
+
+// The same, with pipes that carry water between their two ends. Each end first moves to the lowest
+// surveyed ground within `radius` that's nearer to it than to any other end.
+export fn Terrain.with_culverts(
+  columns: Size,
+  rows: Size,
+  cell_size: F64,
+  elevations: [F32],
+  no_data: F32?,
+  culverts: [Culvert],
+  radius: F64,
+) -> Terrain fails GridError | CulvertError {
+  claim if succeeds {
+    is_acceptable(columns, rows, cell_size, elevations, no_data) and radius >= 0.0
+  }
+
+  claim if succeeds { result.grid.columns == columns and result.grid.rows == rows }
+  claim if succeeds {
+    result.grid.cell_size == cell_size and result.grid.shows(elevations, no_data)
+  }
+
+  var grid = Grid.new(columns, rows, cell_size, elevations, no_data)
+  placements = placing.place(grid, culverts, radius)
+  for ends in placements {
+    grid.lay_pipe(grid.index_of(ends.a.to), grid.index_of(ends.b.to))
+  }
+
+  Terrain.of(grid, placements)
+}
+
+fn Terrain.of(take grid: Grid, take placements: List<Placement>) -> Terrain {
+  proved require grid.has_true_gaps()
+  claim identical(result.grid, old grid)
+
   flow = Flow.new(grid)
-  Terrain { counts: flow.accumulate(grid), doubts: doubts.find(grid, flow), grid, flow }
+  Terrain { counts: flow.accumulate(grid), doubts: doubts.find(grid, flow), grid, flow, placements }
 }
 
 // The elevations with each pit filled to where it spills. A missing elevation is NaN.

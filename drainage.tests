@@ -4,7 +4,10 @@ import ./src/surveys { Landscape, Survey }
 
 // Cells are 10 a side, so each has an area of 100.
 fn terrain_of(survey: Survey) -> Terrain {
-  Terrain.new(survey.columns, survey.rows, 10.0, survey.elevations, none)
+  Survey { columns, rows, elevations, pipes } = survey
+  if pipes.is_empty() { return Terrain.new(columns, rows, 10.0, elevations, none) }
+  culverts = pipes.map(((a, b)) => Culvert { a, b })
+  Terrain.with_culverts(columns, rows, 10.0, elevations, none, culverts, 0.0)
 }
 
 fn drawn(picture: Str) -> Terrain { terrain_of(surveys.drawn(picture)) }
@@ -64,7 +67,7 @@ fn plain_catchments(terrain: Terrain, survey: Survey) -> Map<Cell, List<Cell>> {
 }
 
 test "streams join up, and cover each cell that drains enough" (landscape: Landscape, seed: Int) {
-  survey = surveys.generated(landscape, seed, 14)
+  survey = surveys.generated(landscape, seed, 14).bare_and_piped(seed)
   terrain = terrain_of(survey)
   catchments = plain_catchments(terrain, survey)
   min_cells = Sim.below(8)
@@ -136,7 +139,7 @@ fn Survey.has_elevation(self, column: Int, row: Int) -> Bool {
 }
 
 test "a catchment is exactly the land that drains to its cell" (landscape: Landscape, seed: Int) {
-  survey = surveys.generated(landscape, seed, 10)
+  survey = surveys.generated(landscape, seed, 10).bare_and_piped(seed)
   terrain = terrain_of(survey)
   for outlet, cells in plain_catchments(terrain, survey) {
     catchment = terrain.catchment_at(outlet)
@@ -144,7 +147,10 @@ test "a catchment is exactly the land that drains to its cell" (landscape: Lands
     expect catchment.outlet == outlet and catchment.area == 100.0 * F64(cells.size)
     expect catchment.gap_area == 100.0 * F64(gap_count)
 
-    expect catchment.boundary.pieces.size == 1
+    expect catchment.boundary.pieces.size <= 1 + survey.pipes.size
+    first = catchment.boundary.pieces[0]
+    expect ([first.outline] + first.holes).sum(ring => crossings(ring, outlet)) % 2 == 1
+
     rings = catchment.boundary.pieces.flat_map(piece => [piece.outline] + piece.holes)
     for row in 0..survey.rows {
       for column in 0..survey.columns {
@@ -156,7 +162,7 @@ test "a catchment is exactly the land that drains to its cell" (landscape: Lands
 }
 
 test "a catchment that touches the unknown is marked" (landscape: Landscape, seed: Int) {
-  survey = surveys.generated(landscape, seed, 12)
+  survey = surveys.generated(landscape, seed, 12).bare_and_piped(seed)
   terrain = terrain_of(survey)
   for outlet, cells in plain_catchments(terrain, survey) {
     touches_unknown = cells.any(cell => {
@@ -245,7 +251,7 @@ test "a pit may be as shallow or as deep as floats allow" {
 }
 
 test "a pit's report agrees with a check by hand" (landscape: Landscape, seed: Int) {
-  survey = surveys.generated(landscape, seed, 12)
+  survey = surveys.generated(landscape, seed, 12).bare_and_piped(seed)
   terrain = terrain_of(survey)
   filled = terrain.filled_elevations()
 
@@ -311,7 +317,7 @@ test "a point that can't be snapped is refused" {
 }
 
 test "a point snaps to the nearest of the listed streams" (landscape: Landscape, seed: Int) {
-  survey = surveys.generated(landscape, seed, 14)
+  survey = surveys.generated(landscape, seed, 14).bare_and_piped(seed)
   terrain = terrain_of(survey)
   point = at(Sim.below(survey.columns), Sim.below(survey.rows))
   (min_area, radius) = (100.0 * F64(Sim.below(20)), F64(Sim.below(60)))

@@ -5,7 +5,7 @@ part proofs/snap
 import ./grid { Cell, Grid, index_at, rounding, squared_distance }
 import ./streams { drains_enough, is_stream }
 
-// Where a point was moved. If it was already on a stream, the cells are the same.
+// Where a point was moved. If it stayed where it was, the cells are the same.
 pub data Snap {
   from: Cell,
   to: Cell,
@@ -19,10 +19,7 @@ pub fn to_stream(grid: Grid, counts: [u32], min_area: F64, point: Cell, radius: 
   claim (result is not none) == has_stream_within(grid, counts, min_area, point, radius)
   claim if result is some(moved) { moved.is_to_nearest(grid, counts, min_area, point, radius) }
 
-  most_cells = radius / grid.cell_size * (1.0 + rounding)
-
-  // The search need not go past the grid, however large the radius is.
-  reach = most_cells.ceil().to_int_clamped(0, grid.columns + grid.rows)
+  (most_cells, reach) = (radius_in_cells(grid, radius), reach_of(grid, radius))
   prove every cell: Cell {
     if grid.contains(cell) and is_within(grid, point, radius, cell) {
       is_in_square(point, reach, cell)
@@ -66,7 +63,22 @@ pub fn to_stream(grid: Grid, counts: [u32], min_area: F64, point: Cell, radius: 
   // The code's distance is the one that the claim gives.
   prove square == float_separation(point, to) by { separation_fits(grid, point, to) }
 
-  Snap { from: point, to, distance: min(square.sqrt() * grid.cell_size, radius) }
+  Snap.within(grid, point, to, radius)
+}
+
+pub fn radius_in_cells(grid: Grid, radius: F64) -> F64 {
+  radius / grid.cell_size * (1.0 + rounding)
+}
+
+// How many columns and rows to search. That need not go past the grid, however large the radius is.
+pub fn reach_of(grid: Grid, radius: F64) -> Int {
+  radius_in_cells(grid, radius).ceil().to_int_clamped(0, grid.columns + grid.rows)
+}
+
+// A move to a cell that's within the radius, or misses it only by rounding.
+pub fn Snap.within(grid: Grid, from: Cell, to: Cell, radius: F64) -> Snap {
+  distance = F64(squared_distance(from, to)).sqrt() * grid.cell_size
+  Snap { from, to, distance: min(distance, radius) }
 }
 
 // The nearest stream cell that's at most `reach` columns and rows away. Size only settles a tie,

@@ -1,0 +1,135 @@
+// Culverts, as a caller sees them.
+
+import sim
+import /drainage { Terrain }
+import /src/doubts { Doubts }
+import /src/grid { Cell }
+import /src/outline { Corner, Piece }
+import /src/pit { Pit }
+import /src/placing { Culvert }
+import /src/surveys { Landscape, Survey }
+
+const pond = "0000000/0999990/0965690/0954560/0999990/0993990/0000000"
+const hollows = "00000000000/09999099990/09659094390/09899099790/00000000000"
+const divide = "88888888888/89999999998/12345965432/89999999998/88888888888"
+
+fn at(column: Int, row: Int) -> Cell { Cell { column, row } }
+fn pipe(a: (Int, Int), b: (Int, Int)) -> Culvert { Culvert { a: at(a.0, a.1), b: at(b.0, b.1) } }
+
+fn terrain_of(survey: Survey, culverts: [Culvert], radius: F64 = 0.0) -> Terrain {
+  Terrain.with_culverts(
+    survey.columns,
+    survey.rows,
+    10.0,
+    survey.elevations,
+    none,
+    culverts,
+    radius,
+  )
+}
+
+fn drawn(rows: Str, culverts: [Culvert], radius: F64 = 0.0) -> Terrain {
+  terrain_of(surveys.drawn(rows.replace("/", "\n")), culverts, radius)
+}
+
+fn rectangle(left: Int, top: Int, right: Int, bottom: Int) -> Piece {
+  corners: List<(Int, Int)> = [
+    (left, top),
+    (right, top),
+    (right, bottom),
+    (left, bottom),
+    (left, top),
+  ]
+  Piece { outline: corners.map(((x, y)) => Corner { x, y }), holes: [] }
+}
+
+test "a culvert drains a pond, whichever end is given first" {
+  expect drawn(pond, []).catchment_at(at(3, 3)).pit is some(pit)
+    and pit.depth == 2.0
+    and pit.spill == at(5, 3)
+  expect drawn(pond, []).catchment_at(at(3, 5)).area == 400.0
+
+  terrain = drawn(pond, [each(pipe((3, 3), (3, 5)), pipe((3, 5), (3, 3)))])
+  expect terrain.filled_elevations() == surveys.drawn(pond.replace("/", "\n")).elevations
+  expect terrain.flow_path(at(3, 2)) == [at(3, 2), at(3, 3), at(3, 5), at(3, 6)]
+  expect terrain.catchment_at(at(3, 4)).area == 100.0
+  below = terrain.catchment_at(at(3, 5))
+  expect below.area == 1000.0 and below.boundary.pieces.size == 1
+}
+
+test "a stream runs through a culvert uncut, and the bank above it is no stream" {
+  terrain = drawn(pond, [pipe((3, 3), (3, 5))])
+  [stream] = terrain.streams(600.0) else panic("there should be one stream")
+  expect stream.cells == [at(3, 3), at(3, 5), at(3, 6)] and stream.area == 1100.0
+  expect terrain.catchment_near(at(3, 4), 600.0, 10.0).0.to == at(3, 3)
+}
+
+test "a pond spills into a culvert that's above its bottom" {
+  expect drawn(pond, [pipe((2, 3), (3, 4))], 10.0).catchment_at(at(3, 3)).pit
+    == Pit { depth: 1.0, spill: at(2, 3), area: 600.0, coverage: :complete }
+}
+
+test "a pond fills until it spills from a culvert that runs uphill" {
+  terrain = drawn(pond.replace("3", "5"), [pipe((3, 3), (3, 5))])
+  expect terrain.catchment_at(at(3, 3)).pit
+    == Pit { depth: 1.0, spill: at(3, 5), area: 1000.0, coverage: :complete }
+}
+
+test "a catchment is in two pieces, and a ditch crosses between them" {
+  terrain = drawn(hollows, [pipe((3, 2), (7, 2)), pipe((10, 2), (8, 2)), pipe((0, 0), (10, 4))])
+  expect terrain.catchment_at(at(8, 2)).boundary.pieces
+    == [rectangle(7, 2, 9, 3), rectangle(2, 2, 4, 3)]
+  expect terrain.catchment_at(at(5, 2)).area == 300.0
+  expect drawn(hollows, []).catchment_at(at(5, 2)).area == 300.0
+}
+
+test "two hollows that a drowned culvert joins are one pit" {
+  terrain = drawn(hollows, [pipe((3, 2), (7, 2))])
+  expect terrain.filled_elevations()[2 * 11 + each(2, 3, 7, 8)] == 7.0
+  pit = terrain.catchment_at(at(3, 2)).pit else panic("it should be under water")
+  expect pit.depth == 2.0 and pit.spill == at(8, 3) and pit.area == 500.0
+}
+
+test "a lake beyond the data could back up through a culvert" {
+  before = drawn(divide, []).catchment_at(at(7, 2))
+  expect before.area == 600.0 and before.coverage == :complete
+
+  after = drawn(divide, [pipe((4, 2), (6, 2))]).catchment_at(at(7, 2))
+  expect after.area == 300.0
+  expect after.coverage == :possibly_incomplete(Doubts { may_take_overflow: true })
+
+  wider = drawn("9" + divide.replace("/", "/9"), [pipe((5, 2), (7, 2))])
+  expect wider.flow_path(at(0, 2)).has(at(8, 2))
+}
+
+test "a catchment reaches the edge, or a gap, through a culvert" {
+  catchment = drawn(divide, [pipe((5, 0), (7, 2))]).catchment_at(at(7, 2))
+  expect catchment.area == 700.0
+  expect catchment.coverage is :possibly_incomplete(Doubts { reaches_edge: true, .. })
+  expect drawn(pond.replace("656", "6.6"), [pipe((3, 3), (3, 5))]).catchment_at(at(3, 5)).coverage
+    is :possibly_incomplete(Doubts { reaches_gap: true, .. })
+}
+
+test "bad culverts are refused, with the first that's at fault" {
+  good = pipe((3, 3), (3, 5))
+  expect drawn(pond, [good][..each(0, 1)], each(-1.0, F64.nan())) fails :bad_radius
+  expect drawn(pond, [pipe((3, 3), (7, 5))]) fails :outside_grid(0, Cell { column: 7, row: 5 })
+  expect drawn(pond, [pipe((3, 3), (3, 3))]) fails :repeated_end(0, _)
+  expect drawn(pond, [good, pipe((2, 2), (3, 5))], each(0.0, 10.0)) fails :repeated_end(1, Cell {
+    column: 3,
+    row: 5,
+  })
+
+  far = pipe((Int.min_value(), 3), (3, Int.max_value()))
+  expect drawn(pond, [good, far], F64.infinity()) fails :outside_grid(1, _)
+  expect drawn(pond.replace("3", "."), [good, far][..each(1, 2)]) fails :no_surveyed_cell(0, Cell {
+    column: 3,
+    row: 5,
+  })
+}
+
+test "with no culverts, the terrain is the same" (landscape: Landscape, seed: Int) {
+  survey = surveys.generated(landscape, seed, 12)
+  plain = Terrain.new(survey.columns, survey.rows, 10.0, survey.elevations, none)
+  expect terrain_of(survey, [], F64(Sim.below(40))).streams(0.0) == plain.streams(0.0)
+}
