@@ -3,6 +3,7 @@
 // Lengths are in the unit of the cell size, and areas are in its square.
 
 import ./src/catchment { Catchment }
+import ./src/culverts { CulvertReport }
 import ./src/doubts { Coverage, Doubts, are_thorough, touches_unknown }
 import ./src/flood { Flow, are_counted }
 import ./src/grid { Cell, Grid, GridError, given_at, index_at, is_acceptable, is_land, is_missing }
@@ -238,6 +239,12 @@ export fn Terrain.catchment_near(self, point: Cell, min_area: F64, radius: F64) 
   if not (radius >= 0.0) { fail :bad_radius }
   moved = snap.to_stream(@grid, @counts, min_area, point, radius) else fail :no_stream_nearby
   (moved, @catchment_at(moved.to))
+}
+
+// Each culvert, in the order that they were given: where its ends moved, and the water that it
+// takes.
+export fn Terrain.culverts(self) -> List<CulvertReport> {
+  culverts.report(@grid, @flow, @counts, @doubts, @placements)
 }
 
 fn Terrain.index_on_map(self, cell: Cell) -> Int fails QueryError {

@@ -2,11 +2,13 @@
 
 import sim
 import /drainage { Terrain }
+import /src/culverts { Intake }
 import /src/doubts { Doubts }
 import /src/grid { Cell }
 import /src/outline { Corner, Piece }
 import /src/pit { Pit }
 import /src/placing { Culvert }
+import /src/snap { Snap }
 import /src/surveys { Landscape, Survey }
 
 const pond = "0000000/0999990/0965690/0954560/0999990/0993990/0000000"
@@ -52,6 +54,8 @@ test "a culvert drains a pond, whichever end is given first" {
   terrain = drawn(pond, [each(pipe((3, 3), (3, 5)), pipe((3, 5), (3, 3)))])
   expect terrain.filled_elevations() == surveys.drawn(pond.replace("/", "\n")).elevations
   expect terrain.flow_path(at(3, 2)) == [at(3, 2), at(3, 3), at(3, 5), at(3, 6)]
+  expect terrain.culverts()[0].intake
+    == Intake { inlet: at(3, 3), area: 600.0, coverage: :complete, direct_area: 600.0, next: none }
   expect terrain.catchment_at(at(3, 4)).area == 100.0
   below = terrain.catchment_at(at(3, 5))
   expect below.area == 1000.0 and below.boundary.pieces.size == 1
@@ -64,19 +68,44 @@ test "a stream runs through a culvert uncut, and the bank above it is no stream"
   expect terrain.catchment_near(at(3, 4), 600.0, 10.0).0.to == at(3, 3)
 }
 
-test "a pond spills into a culvert that's above its bottom" {
-  expect drawn(pond, [pipe((2, 3), (3, 4))], 10.0).catchment_at(at(3, 3)).pit
+test "the ends move to the lowest ground within the radius" {
+  report = drawn(pond, [pipe((2, 3), (2, 5))], 10.0).culverts()[0]
+  expect report.ends.a == Snap { from: at(2, 3), to: at(3, 3), distance: 10.0 }
+  expect report.ends.b == Snap { from: at(2, 5), to: at(2, 6), distance: 10.0 }
+  expect report.intake?.area == 600.0
+}
+
+test "an end moves off a cell with no data" {
+  expect drawn(pond.replace("3", "."), [pipe((3, 3), (3, 5))], 10.0).culverts()[0].ends.b.to
+    == at(3, 6)
+}
+
+test "a pond's bottom is equally near both ends, so the pond spills into the culvert" {
+  terrain = drawn(pond, [pipe((2, 3), (3, 4))], 10.0)
+  report = terrain.culverts()[0]
+  expect report.ends.a == Snap { from: at(2, 3), to: at(2, 3), distance: 0.0 }
+  expect report.ends.b == Snap { from: at(3, 4), to: at(3, 5), distance: 10.0 }
+  expect report.intake?.inlet == at(2, 3) and report.intake?.area == 600.0
+  expect terrain.catchment_at(at(3, 3)).pit
     == Pit { depth: 1.0, spill: at(2, 3), area: 600.0, coverage: :complete }
 }
 
 test "a pond fills until it spills from a culvert that runs uphill" {
   terrain = drawn(pond.replace("3", "5"), [pipe((3, 3), (3, 5))])
+  intake = terrain.culverts()[0].intake
+  expect intake?.inlet == at(3, 3) and intake?.area == 900.0
   expect terrain.catchment_at(at(3, 3)).pit
     == Pit { depth: 1.0, spill: at(3, 5), area: 1000.0, coverage: :complete }
 }
 
 test "a catchment is in two pieces, and a ditch crosses between them" {
   terrain = drawn(hollows, [pipe((3, 2), (7, 2)), pipe((10, 2), (8, 2)), pipe((0, 0), (10, 4))])
+  [some(first), some(second), none] =
+    terrain.culverts().map(report => report.intake) else panic("just the third should be dry")
+  expect (first.inlet, first.area, first.direct_area) == (at(3, 2), 200.0, 200.0)
+  expect (second.inlet, second.area, second.direct_area) == (at(8, 2), 400.0, 200.0)
+  expect first.next == 1 and second.next is none
+
   expect terrain.catchment_at(at(8, 2)).boundary.pieces
     == [rectangle(7, 2, 9, 3), rectangle(2, 2, 4, 3)]
   expect terrain.catchment_at(at(5, 2)).area == 300.0
@@ -86,6 +115,8 @@ test "a catchment is in two pieces, and a ditch crosses between them" {
 test "two hollows that a drowned culvert joins are one pit" {
   terrain = drawn(hollows, [pipe((3, 2), (7, 2))])
   expect terrain.filled_elevations()[2 * 11 + each(2, 3, 7, 8)] == 7.0
+  intake = terrain.culverts()[0].intake
+  expect intake?.inlet == at(3, 2) and intake?.area == 200.0
   pit = terrain.catchment_at(at(3, 2)).pit else panic("it should be under water")
   expect pit.depth == 2.0 and pit.spill == at(8, 3) and pit.area == 500.0
 }
@@ -100,6 +131,21 @@ test "a lake beyond the data could back up through a culvert" {
 
   wider = drawn("9" + divide.replace("/", "/9"), [pipe((5, 2), (7, 2))])
   expect wider.flow_path(at(0, 2)).has(at(8, 2))
+}
+
+test "a lake could back up through a culvert that's dry" {
+  level = divide.replace("965", "955")
+  expect drawn(level, []).catchment_at(at(8, 2)).coverage == :complete
+
+  terrain = drawn(level, [pipe((4, 2), (7, 2))])
+  expect terrain.culverts()[0].intake is none
+  expect terrain.catchment_at(at(8, 2)).coverage
+    == :possibly_incomplete(Doubts { may_take_overflow: true })
+}
+
+test "culverts in a ring send no water round it" {
+  terrain = drawn(pond, [pipe((2, 2), (4, 3)), pipe((4, 2), (2, 3)), pipe((3, 2), (3, 3))])
+  expect terrain.catchment_at(at(5, 3)).area == drawn(pond, []).catchment_at(at(5, 3)).area
 }
 
 test "a catchment reaches the edge, or a gap, through a culvert" {
@@ -132,4 +178,55 @@ test "with no culverts, the terrain is the same" (landscape: Landscape, seed: In
   survey = surveys.generated(landscape, seed, 12)
   plain = Terrain.new(survey.columns, survey.rows, 10.0, survey.elevations, none)
   expect terrain_of(survey, [], F64(Sim.below(40))).streams(0.0) == plain.streams(0.0)
+  expect plain.culverts().is_empty()
+}
+
+test "the list agrees with following a drop from each cell" (landscape: Landscape, seed: Int) {
+  survey = surveys.generated(landscape, seed, 12).piped(seed)
+  terrain = terrain_of(survey, survey.pipes.map(((a, b)) => Culvert { a, b }), F64(Sim.below(30)))
+  reports = terrain.culverts()
+  expect reports.map(report => (report.ends.a.from, report.ends.b.from)) == survey.pipes
+
+  var steps = Map<(Cell, Cell), Size>(), intakes = Map<Size, Intake>()
+  for position, report in reports {
+    steps[(report.ends.a.to, report.ends.b.to)] = position
+    steps[(report.ends.b.to, report.ends.a.to)] = position
+  }
+
+  for i in 0..survey.elevations.size {
+    path = terrain.flow_path(at(i % survey.columns, i / survey.columns)) catch :off_map(_) {
+      continue
+    }
+
+    var last: Size? = none
+    for k in 1..path.size {
+      position = steps.get((path[k - 1], path[k])) else continue
+      if not intakes.has(position) {
+        coverage = terrain.catchment_at(path[k - 1]).coverage
+        intakes[position] = Intake {
+          inlet: path[k - 1],
+          area: 0.0,
+          coverage,
+          direct_area: 0.0,
+          next: none,
+        }
+      }
+
+      intakes[position].area += 100.0
+      if last is some(above) {
+        intakes[above].next = position
+      } else {
+        intakes[position].direct_area += 100.0
+      }
+
+      last = position
+    }
+  }
+
+  for position, report in reports {
+    expect report.intake == intakes.get(position)
+    intake = report.intake else continue
+    above = reports.filter_map(other => other.intake).filter(other => other.next == position)
+    expect intake.area == intake.direct_area + above.sum(other => other.area)
+  }
 }
