@@ -69,17 +69,24 @@ pub type Grid {
   pub readonly ground: List<F32>,
   // For the index of each end of a pipe, that of the other.
   other_ends: Map<Int, Int>,
+  // Whether each block of indexes holds an end. It spares nearly every cell a look in that map.
+  piped_blocks: List<Bool>,
 }
   claim @kinds.size == (@columns + 2) * (@rows + 2) and @kinds.size <= max_indexes
   claim @ground.size == @kinds.size and every height in @ground { not height.is_nan() }
   claim @cell_size > 0.0 and @cell_size * @cell_size > 0.0 and (@cell_size * @cell_size).is_finite()
   claim has_margin(@kinds, @columns, @rows)
+  claim @piped_blocks.size == @kinds.size / block_size + 1
   claim every end, other in @other_ends {
-    is_kind(@kinds, end, :surveyed) and @other_ends.get(other) == end
+    is_kind(@kinds, end, :surveyed)
+      and @other_ends.get(other) == end
+      and @piped_blocks[end / block_size]
   }
 
 // Indexes and counts of cells are kept in 32 bits, which halves the memory that they take.
 const max_indexes = (1 << 32) - 1
+
+const block_size = 64
 
 // A length or an area that misses a limit by this share of it still meets the limit. Decimals
 // aren't exact as floats, so three cells of 0.1 would otherwise be farther than 0.3.
@@ -128,19 +135,20 @@ pub fn Grid.new(columns: Size, rows: Size, cell_size: F64, elevations: [F32], no
   }
 
   remove_open_gaps(edit kinds, stride)
-  Grid { columns, rows, cell_size, kinds, ground, other_ends: Map() }
+  piped_blocks = List.filled(size / block_size + 1, false)
+  Grid { columns, rows, cell_size, kinds, ground, other_ends: Map(), piped_blocks }
 }
 
 // Makes two cells neighbors.
 pub fn Grid.lay_pipe(edit self, a: Int, b: Int) {
   require @kinds.get(a) == Kind.surveyed, @kinds.get(b) == Kind.surveyed
-  require a != b, not @has_pipe(a), not @has_pipe(b)
+  require a != b, not @other_ends.has(a), not @other_ends.has(b)
 
   @other_ends[a] = b
   @other_ends[b] = a
+  @piped_blocks[a / block_size] = true
+  @piped_blocks[b / block_size] = true
 }
-
-pub fn Grid.has_pipe(self, index: Int) -> Bool { @other_ends.has(index) }
 
 // Takes off the map each gap that's joined to the margin, even by a corner.
 fn remove_open_gaps(edit kinds: [Kind], stride: Int) {
@@ -213,14 +221,20 @@ pub fn Grid.cell_at(self, index: Int) -> Cell {
   Cell { column: index % (@columns + 2) - 1, row: index / (@columns + 2) - 1 }
 }
 
-pub fn Grid.neighbor(self, index: Int, way: Direction) -> Int {
-  if way == :pipe { @other_ends.get(index) else index } else { index + offset(way, @columns + 2) }
+pub inline fn Grid.neighbor(self, index: Int, way: Direction) -> Int {
+  if way == :pipe and @piped_blocks[index / block_size] { return @other_end(index) }
+  index + offset(way, @columns + 2)
 }
 
+fn Grid.other_end(self, index: Int) -> Int { @other_ends.get(index) else index }
+
 // How far that neighbor is, in cells.
-pub fn Grid.step_length(self, index: Int, way: Direction) -> F32 {
-  if way != :pipe { return way.length }
-  F32(F64(squared_distance(@cell_at(index), @cell_at(@neighbor(index, way)))).sqrt())
+pub inline fn Grid.step_length(self, index: Int, way: Direction) -> F32 {
+  if way == :pipe { @pipe_length(index) } else { way.length }
+}
+
+fn Grid.pipe_length(self, end: Int) -> F32 {
+  F32(F64(squared_distance(@cell_at(end), @cell_at(@other_end(end)))).sqrt())
 }
 
 pub fn squared_distance(a: Cell, b: Cell) -> Int {

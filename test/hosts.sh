@@ -9,3 +9,5 @@ cargo run --offline --quiet --manifest-path hosts/rust/Cargo.toml -- valley 100 
   grep 'The point moved'
 cargo run --offline --quiet --manifest-path hosts/rust/Cargo.toml -- valley 120 20 dist/map.bmp |
   grep 'The point is in a pit'
+cargo run --offline --quiet --manifest-path hosts/rust/Cargo.toml -- valley 100 140 dist/map.bmp |
+  grep 'Water enters at'

@@ -1,14 +1,18 @@
 //! The mapping tool's side of the work: it makes up land to try the library on.
 
-use stet_drainage::{stet, Cell, GridError, Terrain};
+use stet_drainage::{stet, Cell, Culvert, Terrain, TerrainWithCulvertsFailure};
 
 /// The side of a cell, in meters.
 pub const CELL_SIZE: f64 = 10.0;
 
-/// A square grid of elevations, row by row.
+/// How far the end of a culvert may move, in meters.
+const CULVERT_RADIUS: f64 = 20.0;
+
+/// A square grid of elevations, row by row, and its culverts.
 pub struct Land {
     pub side: usize,
     pub elevations: Vec<f32>,
+    pub culverts: Vec<Culvert>,
 }
 
 impl Land {
@@ -17,7 +21,11 @@ impl Land {
         let elevations = (0..side * side)
             .map(|i| height((i % side) as f64, (i / side) as f64) as f32)
             .collect();
-        Land { side, elevations }
+        Land {
+            side,
+            elevations,
+            culverts: Vec::new(),
+        }
     }
 
     /// A winding valley among hills that falls to the south, with a flat lake halfway down it and
@@ -47,8 +55,34 @@ impl Land {
         })
     }
 
-    pub fn terrain(&self) -> Result<Terrain, stet::Error<GridError>> {
-        Terrain::new(self.side, self.side, CELL_SIZE, &self.elevations, None)
+    /// Adds a road on a 3 m bank along a row, with a culvert roughly at each dip.
+    pub fn with_road(mut self, row: usize) -> Land {
+        let road = &mut self.elevations[row * self.side..][..self.side];
+        for (start, stretch) in road.windows(9).enumerate() {
+            if (0..9).all(|i| i == 4 || stretch[4] < stretch[i]) {
+                let (column, row) = (start as i64 + 4, row as i64);
+                self.culverts.push(Culvert {
+                    a: cell(column, row - 2),
+                    b: cell(column, row + 2),
+                });
+            }
+        }
+        for height in road {
+            *height += 3.0;
+        }
+        self
+    }
+
+    pub fn terrain(&self) -> Result<Terrain, stet::Error<TerrainWithCulvertsFailure>> {
+        Terrain::with_culverts(
+            self.side,
+            self.side,
+            CELL_SIZE,
+            &self.elevations,
+            None,
+            &self.culverts,
+            CULVERT_RADIUS,
+        )
     }
 }
 

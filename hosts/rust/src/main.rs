@@ -1,14 +1,15 @@
-//! Makes up some land, reports the catchment of a point on it, and draws a map.
+//! Makes up some land, reports its culverts and the catchment of a point on it, and draws a map.
 
 mod picture;
 
 use mapper::{cell, Land};
 use picture::Picture;
 use std::{env, error::Error, fs, process::ExitCode};
-use stet_drainage::{Cell, Coverage};
+use stet_drainage::{Cell, Coverage, CulvertReport};
 
 const USAGE: &str = "usage: mapper valley|plateau COLUMN ROW MAP.bmp";
 const SIDE: usize = 240;
+const ROAD_ROW: usize = 64;
 const HECTARE: f64 = 10_000.0;
 const STREAM_AREA: f64 = 1.5 * HECTARE;
 const SNAP_RADIUS: f64 = 100.0;
@@ -28,7 +29,7 @@ fn run(args: &[String]) -> Result<(), Box<dyn Error>> {
         return Err(USAGE.into());
     };
     let land = match name.as_str() {
-        "valley" => Land::valley(SIDE),
+        "valley" => Land::valley(SIDE).with_road(ROAD_ROW),
         "plateau" => Land::plateau(SIDE),
         _ => return Err(USAGE.into()),
     };
@@ -51,6 +52,11 @@ fn run(args: &[String]) -> Result<(), Box<dyn Error>> {
         print_coverage(&pit.coverage);
     }
 
+    let culverts = terrain.culverts()?;
+    for (number, culvert) in culverts.iter().enumerate() {
+        print_culvert(number, culvert);
+    }
+
     let mut picture = Picture::of(&land);
     let middle = |cell: &Cell| (cell.column as f64 + 0.5, cell.row as f64 + 0.5);
     for stream in terrain.streams(STREAM_AREA)? {
@@ -66,7 +72,38 @@ fn run(args: &[String]) -> Result<(), Box<dyn Error>> {
             picture.line(&corners, [220, 0, 0]);
         }
     }
+    for culvert in &culverts {
+        let ends = [&culvert.ends.a.to, &culvert.ends.b.to].map(middle);
+        for shift in [-0.25, 0.0, 0.25] {
+            picture.line(&ends.map(|(x, y)| (x + shift, y)), [255, 130, 0]);
+        }
+    }
     Ok(fs::write(path, picture.to_bmp())?)
+}
+
+fn print_culvert(number: usize, culvert: &CulvertReport) {
+    println!("\nCulvert {number}");
+    for end in [&culvert.ends.a, &culvert.ends.b] {
+        println!(
+            "An end moved {:.0} m, to column {}, row {}.",
+            end.distance, end.to.column, end.to.row
+        );
+    }
+    let Some(intake) = &culvert.intake else {
+        println!("It's dry.");
+        return;
+    };
+    println!(
+        "Water enters at column {}, row {}, from {:.2} ha, of which {:.2} ha is direct.",
+        intake.inlet.column,
+        intake.inlet.row,
+        intake.area / HECTARE,
+        intake.direct_area / HECTARE
+    );
+    print_coverage(&intake.coverage);
+    if let Some(next) = intake.next {
+        println!("Its water passes through culvert {next} next.");
+    }
 }
 
 fn print_coverage(coverage: &Coverage) {

@@ -1,6 +1,9 @@
 use mapper::{cell, Land};
 use std::thread;
-use stet_drainage::{stet, Coverage, GridError, QueryError, Terrain};
+use stet_drainage::{
+    stet, Coverage, Culvert, CulvertError, GridError, QueryError, Terrain,
+    TerrainWithCulvertsFailure,
+};
 
 #[test]
 fn water_from_every_cell_reaches_the_edge() {
@@ -40,6 +43,41 @@ fn a_point_in_a_pond_is_told_what_the_pond_takes() {
     assert_eq!((pit.depth, pit.spill, pit.area), (3.0, cell(3, 4), 700.0));
     assert_eq!(pit.coverage, Coverage::Complete);
     assert_eq!(terrain.catchment_at(&cell(3, 4)).unwrap().pit, None);
+}
+
+#[test]
+fn culverts_lower_the_ponds_behind_a_road() {
+    let mut land = Land::valley(240).with_road(64);
+    let with = land.terrain().unwrap();
+    land.culverts.clear();
+    let without = land.terrain().unwrap();
+
+    let culverts = with.culverts().unwrap();
+    assert_eq!(culverts.len(), 4);
+    for culvert in culverts {
+        let intake = culvert.intake.unwrap();
+        let [now, before] = [&with, &without].map(|each| each.catchment_at(&intake.inlet).unwrap());
+        assert_eq!(now.area, intake.area);
+        assert!(now.pit.map_or(0.0, |pit| pit.depth) < before.pit.unwrap().depth);
+    }
+}
+
+#[test]
+fn a_bad_culvert_is_refused_with_its_number() {
+    let mut land = Land::plateau(8);
+    let (a, b, c) = (cell(1, 1), cell(2, 5), cell(4, 4));
+    land.culverts = vec![Culvert { a, b }, Culvert { a: c, b }];
+    let error = land.terrain().unwrap_err();
+    assert_eq!(
+        error.to_string(),
+        "the end of culvert 1 at column 2, row 5 repeats an earlier end"
+    );
+    assert!(matches!(
+        error,
+        stet::Error::Failed(TerrainWithCulvertsFailure::CulvertError(
+            CulvertError::RepeatedEnd { culvert: 1, .. }
+        ))
+    ));
 }
 
 #[test]

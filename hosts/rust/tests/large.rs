@@ -1,8 +1,8 @@
 //! Puts grids of a realistic size through each call. Set SIDE to try another size.
 
-use mapper::{Land, CELL_SIZE};
+use mapper::{cell, Land, CELL_SIZE};
 use std::{env, time::Instant};
-use stet_drainage::Corner;
+use stet_drainage::{Corner, Culvert};
 
 fn side() -> usize {
     env::var("SIDE").map_or(2000, |side| side.parse().unwrap())
@@ -18,6 +18,20 @@ fn exercise(name: &str, land: Land) {
     let terrain = land.terrain().unwrap();
     let built = start.elapsed();
 
+    let start = Instant::now();
+    let culverts = terrain.culverts().unwrap();
+    let listed = start.elapsed();
+    assert_eq!(culverts.len(), land.culverts.len());
+    for (number, culvert) in culverts.iter().enumerate() {
+        let intakes = culverts.iter().flat_map(|other| &other.intake);
+        let above = intakes.filter(|other| other.next == Some(number));
+        let own = culvert.intake.as_ref();
+        assert_eq!(
+            own.map_or(0.0, |intake| intake.area - intake.direct_area),
+            above.map(|other| other.area).sum()
+        );
+    }
+
     // With no least area, every cell is a stream, so the mouths share out the whole map.
     let mut mouths = terrain.streams(0.0).unwrap();
     mouths.retain(|stream| stream.flows_into.is_none());
@@ -29,7 +43,7 @@ fn exercise(name: &str, land: Land) {
     let start = Instant::now();
     let (_, catchment) = terrain.catchment_near(mouth, 0.0, f64::INFINITY).unwrap();
     println!(
-        "{name}: built in {built:.1?}, largest catchment in {:.1?}",
+        "{name}: built in {built:.1?}, culverts in {listed:.1?}, largest catchment in {:.1?}",
         start.elapsed()
     );
 
@@ -55,14 +69,41 @@ fn a_plateau() {
     exercise("plateau", Land::plateau(side()));
 }
 
-#[test]
-fn a_level_canal_that_winds_over_the_whole_map() {
+fn canal() -> Land {
     let last = (side() - 1) as f64;
-    let land = Land::from_fn(side(), |x, y| {
+    Land::from_fn(side(), |x, y| {
         let is_edge = x == 0.0 || y == 0.0 || x == last || y == last;
         let opening = if y % 4.0 == 0.0 { 1.0 } else { last - 1.0 };
         let is_wall = is_edge || (y % 2.0 == 0.0 && x != opening);
         f64::from(is_wall && (x, y) != (0.0, 1.0))
-    });
-    exercise("canal", land);
+    })
+}
+
+#[test]
+fn a_level_canal_that_winds_over_the_whole_map() {
+    exercise("canal", canal());
+}
+
+/// Scatters a thousand culverts, each of which runs `length` rows to the south.
+fn with_culverts(mut land: Land, length: i64) -> Land {
+    let side = land.side as i64;
+    for i in 0..1000 {
+        let (column, row) = (i * side / 1000, i * 617 % 1000 * (side - length) / 1000);
+        land.culverts.push(Culvert {
+            a: cell(column, row),
+            b: cell(column, row + length),
+        });
+    }
+    land
+}
+
+#[test]
+fn a_plateau_with_a_thousand_long_culverts() {
+    let land = with_culverts(Land::plateau(side()), side() as i64 / 3);
+    exercise("plateau with culverts", land);
+}
+
+#[test]
+fn the_canal_with_a_thousand_short_ones() {
+    exercise("canal with culverts", with_culverts(canal(), 6));
 }
