@@ -6,6 +6,8 @@
 
 part proofs/grid
 
+import hint
+
 // A cell of the caller's grid. Column 0 of row 0 is the first elevation, at the top left.
 pub data Cell { column: Int, row: Int }
 
@@ -221,19 +223,30 @@ pub fn Grid.cell_at(self, index: Int) -> Cell {
   Cell { column: index % (@columns + 2) - 1, row: index / (@columns + 2) - 1 }
 }
 
+// Few cells have a pipe. The hints here and below keep its code out of the loops over every cell.
 pub inline fn Grid.neighbor(self, index: Int, way: Direction) -> Int {
-  if way == :pipe and @piped_blocks[index / block_size] { return @other_end(index) }
+  if way == :pipe and @piped_blocks[index / block_size] {
+    hint.cold_path()
+    return @other_end(index)
+  }
+
   index + offset(way, @columns + 2)
 }
 
-fn Grid.other_end(self, index: Int) -> Int { @other_ends.get(index) else index }
+fn Grid.other_end(self, index: Int) -> Int {
+  hint.no_inline()
+  @other_ends.get(index) else index
+}
 
 // How far that neighbor is, in cells.
 pub inline fn Grid.step_length(self, index: Int, way: Direction) -> F32 {
-  if way == :pipe { @pipe_length(index) } else { way.length }
+  if way != :pipe { return way.length }
+  hint.cold_path()
+  @pipe_length(index)
 }
 
 fn Grid.pipe_length(self, end: Int) -> F32 {
+  hint.no_inline()
   F32(F64(squared_distance(@cell_at(end), @cell_at(@other_end(end)))).sqrt())
 }
 
@@ -254,8 +267,9 @@ pub fn Grid.way_off(self, index: Int) -> Direction? {
     every way: Direction { is_land(self, step(self, index, way)) }
   }
 
+  // A pipe never does, so there's no need to look for one.
   for way in Direction.all {
-    if not @is_on_map(@neighbor(index, way)) { return way }
+    if not @is_on_map(index + offset(way, @columns + 2)) { return way }
   }
 
   none
