@@ -249,6 +249,8 @@ fn Flood.spread_from(edit self, grid: Grid, index: Int) {
       @spill_distance
     }
 
+    prove distance >= 0.0
+
     // The flood came here without taking the neighbor's climb, so this step is no higher.
     if @stages[neighbor] == :unreached
         or distance < @distances[neighbor]

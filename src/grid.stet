@@ -225,6 +225,8 @@ pub fn Grid.cell_at(self, index: Int) -> Cell {
 
 // Few cells have a pipe. The hints here and below keep its code out of the loops over every cell.
 pub inline fn Grid.neighbor(self, index: Int, way: Direction) -> Int {
+  claim result == step(self, index, way) and step(self, result, way.opposite()) == index
+
   if way == :pipe and @piped_blocks[index / block_size] {
     hint.cold_path()
     return @other_end(index)
@@ -240,6 +242,8 @@ fn Grid.other_end(self, index: Int) -> Int {
 
 // How far that neighbor is, in cells.
 pub inline fn Grid.step_length(self, index: Int, way: Direction) -> F32 {
+  claim result >= 0.0 and result.is_finite()
+
   if way != :pipe { return way.length }
   hint.cold_path()
   @pipe_length(index)
