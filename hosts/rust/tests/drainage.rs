@@ -54,11 +54,18 @@ fn culverts_lower_the_ponds_behind_a_road() {
 
     let culverts = with.culverts().unwrap();
     assert_eq!(culverts.len(), 4);
-    for culvert in culverts {
+    for (number, culvert) in culverts.into_iter().enumerate() {
         let intake = culvert.intake.unwrap();
         let [now, before] = [&with, &without].map(|each| each.catchment_at(&intake.inlet).unwrap());
         assert_eq!(now.area, intake.area);
-        assert!(now.pit.map_or(0.0, |pit| pit.depth) < before.pit.unwrap().depth);
+
+        let (depth, old_pit) = (now.pit.map_or(0.0, |pit| pit.depth), before.pit.unwrap());
+        if number == 2 {
+            // Here the road itself lies under a lake, which spills further down the valley.
+            assert_eq!((depth, old_pit.spill), (old_pit.depth, cell(126, 75)));
+        } else {
+            assert!(depth < old_pit.depth);
+        }
     }
 }
 
