@@ -3,7 +3,7 @@
 // Lengths are in the unit of the cell size, and areas are in its square.
 
 import ./src/catchment { Catchment }
-import ./src/culverts { CulvertReport }
+import ./src/culverts { CulvertReport, adds_up, are_laid }
 import ./src/doubts { Coverage, Doubts, are_thorough, touches_unknown }
 import ./src/flood { Flow, are_counted }
 import ./src/grid { Cell, Grid, GridError, given_at, index_at, is_acceptable, is_land, is_missing }
@@ -42,7 +42,7 @@ pub type Terrain {
 }
   claim @flow.drains(@grid) and are_thorough(@doubts, @grid, @flow)
   claim @flow.fills_pits(@grid) and are_counted(@counts, @grid, @flow)
-  claim @grid.has_true_gaps()
+  claim @grid.has_true_gaps() and are_laid(@placements, @grid)
 
 // Works out where the rain drains. The elevations go row by row from the top left, and `cell_size`
 // is the side of a square cell. An elevation is missing if it's NaN, or equal to `no_data`.
@@ -85,7 +85,9 @@ export fn Terrain.with_culverts(
 
   var grid = Grid.new(columns, rows, cell_size, elevations, no_data)
   placements = placing.place(grid, culverts, radius)
-  for ends in placements {
+  for at, ends in placements {
+    invariant are_laid(placements[..at], grid)
+
     grid.lay_pipe(grid.index_of(ends.a.to), grid.index_of(ends.b.to))
   }
 
@@ -93,7 +95,7 @@ export fn Terrain.with_culverts(
 }
 
 fn Terrain.of(take grid: Grid, take placements: List<Placement>) -> Terrain {
-  proved require grid.has_true_gaps()
+  proved require grid.has_true_gaps() and are_laid(placements, grid)
   claim identical(result.grid, old grid)
 
   flow = Flow.new(grid)
@@ -244,6 +246,18 @@ export fn Terrain.catchment_near(self, point: Cell, min_area: F64, radius: F64) 
 // Each culvert, in the order that they were given: where its ends moved, and the water that it
 // takes.
 export fn Terrain.culverts(self) -> List<CulvertReport> {
+  claim result.size == @placements.size
+  claim every at, report in result { report.is_true_of(@grid, @flow, @placements, at) }
+  claim every report in result {
+    if report.intake is some(water) { @is_marked(water.coverage, index_at(@grid, water.inlet)) }
+  } by {
+    if report.intake is some(water) { is_marked_rightly(self, index_at(@grid, water.inlet)) }
+  }
+
+  claim every at in 0..result.size { adds_up(@grid, @flow, @placements, at) } by {
+    culverts.areas_add_up(@grid, @flow, @placements, at)
+  }
+
   culverts.report(@grid, @flow, @counts, @doubts, @placements)
 }
 

@@ -1,8 +1,10 @@
 // Reports on the water that each culvert takes.
 
+part proofs/culverts
+
 import ./doubts { Coverage, Doubts }
-import ./flood { Flow }
-import ./grid { Cell, Grid }
+import ./flood { Flow, are_counted }
+import ./grid { Cell, Grid, exact_area, index_at, is_land, step }
 import ./placing { Placement }
 
 pub data CulvertReport {
@@ -31,11 +33,28 @@ pub fn report(
   doubts: [Doubts],
   placements: [Placement],
 ) -> List<CulvertReport> {
+  proved require flow.drains(grid)
+    and are_counted(counts, grid, flow)
+    and are_laid(placements, grid)
+  claim result.size == placements.size
+  claim every at, each in result { each.is_true_of(grid, flow, placements, at) }
+  claim every each in result {
+    if each.intake is some(water) {
+      doubts.get(index_at(grid, water.inlet)) is some(own) and water.coverage == own.coverage()
+    }
+  }
+
   if placements.is_empty() { return [] }
 
   firsts = first_culverts(grid, flow, placements)
   var direct_counts = List.filled(placements.size + 1, 0)
-  for first in firsts { direct_counts[first] += 1 }
+  for index, first in firsts {
+    invariant every at in 0..placements.size {
+      direct_counts[at] == direct_count(grid, flow, placements, at, index)
+    }
+
+    direct_counts[first] += 1
+  }
 
   var reports = List<CulvertReport>()
   for at, ends in placements {
@@ -57,6 +76,8 @@ pub fn report(
 }
 
 fn inlet_of(grid: Grid, flow: Flow, ends: Placement) -> Int? {
+  claim (result else -1) == inlet_index(grid, flow, ends) and result != -1
+
   (a, b) = (grid.index_of(ends.a.to), grid.index_of(ends.b.to))
   if flow.receiver(grid, a) == b { return a }
   if flow.receiver(grid, b) == a { b } else { none }
@@ -65,14 +86,132 @@ fn inlet_of(grid: Grid, flow: Flow, ends: Placement) -> Int? {
 // For each index, the first culvert that its water passes through, or `placements.size` for none.
 // One pass does for them all, where following each culvert's water could cross the map each time.
 fn first_culverts(grid: Grid, flow: Flow, placements: [Placement]) -> List<u32> {
+  proved require flow.drains(grid) and are_laid(placements, grid)
+  claim result.size == grid.kinds.size
+  claim every i, first in result { first == first_culvert(grid, flow, placements, i) }
+
   var firsts = List.filled(grid.size(), u32(placements.size))
   for at, ends in placements {
+    invariant every i, first in firsts {
+      first
+        == if entered_at(grid, flow, placements, i) < at {
+          entered_at(grid, flow, placements, i)
+        } else {
+          placements.size
+        }
+    }
+
+    proof inlets_differ(grid, flow, placements, at)
     if inlet_of(grid, flow, ends) is some(inlet) { firsts[inlet] = u32(at) }
   }
 
-  for index in flow.order {
+  for done, index in flow.order {
+    invariant every i, first in firsts {
+      first
+        == if is_land(grid, i) and flow.ranks[i] < done {
+          first_culvert(grid, flow, placements, i)
+        } else {
+          entered_at(grid, flow, placements, i)
+        }
+    }
+
     if firsts[index] == placements.size { firsts[index] = firsts[flow.receiver(grid, index)] }
   }
 
   firsts
+}
+
+// Each culvert is a pipe in the grid, and no two share an end.
+pub spec fn are_laid(placements: [Placement], grid: Grid) -> Bool {
+  (every ends in placements { is_laid(grid, ends) }) and every j in 0..placements.size {
+    every k in 0..j { are_apart(grid, placements[j], placements[k]) }
+  }
+}
+
+spec fn is_laid(grid: Grid, ends: Placement) -> Bool {
+  (a, b) = (index_at(grid, ends.a.to), index_at(grid, ends.b.to))
+  a != b
+    and is_land(grid, a)
+    and is_land(grid, b)
+    and step(grid, a, :pipe) == b
+    and step(grid, b, :pipe) == a
+}
+
+spec fn are_apart(grid: Grid, one: Placement, other: Placement) -> Bool {
+  (a, b) = (index_at(grid, one.a.to), index_at(grid, one.b.to))
+  (c, d) = (index_at(grid, other.a.to), index_at(grid, other.b.to))
+  a != c and a != d and b != c and b != d
+}
+
+// The end that drains straight to the other, or -1, to which nothing drains, if neither does.
+pub spec fn inlet_index(grid: Grid, flow: Flow, ends: Placement) -> Int {
+  (a, b) = (index_at(grid, ends.a.to), index_at(grid, ends.b.to))
+  if flow.next(grid, a) == b { return a }
+  if flow.next(grid, b) == a { b } else { -1 }
+}
+
+// The culvert that water enters at this cell. Here and below, `placements.size` stands for none.
+spec fn entered_at(grid: Grid, flow: Flow, placements: [Placement], index: Int) -> Int {
+  placements.find_where(ends => inlet_index(grid, flow, ends) == index) else placements.size
+}
+
+// Follows a drop from `start` until it enters a culvert.
+spec fn first_culvert(grid: Grid, flow: Flow, placements: [Placement], start: Int) -> Int {
+  decreases flow.rank(start)
+  claim 0 <= result <= placements.size
+
+  if not is_land(grid, start) { return placements.size }
+  (here, next) = (entered_at(grid, flow, placements, start), flow.next(grid, start))
+  if here < placements.size or flow.rank(next) >= flow.rank(start) { return here }
+  first_culvert(grid, flow, placements, next)
+}
+
+spec fn next_culvert(grid: Grid, flow: Flow, placements: [Placement], ends: Placement) -> Int {
+  first_culvert(grid, flow, placements, flow.next(grid, inlet_index(grid, flow, ends)))
+}
+
+// How many of the indexes before `end` have culvert `at` as their first.
+spec fn direct_count(grid: Grid, flow: Flow, placements: [Placement], at: Int, end: Int) -> Int {
+  range_list(0, end).count(start => first_culvert(grid, flow, placements, start) == at)
+}
+
+// Whether this is the report on culvert `at`, leaving aside its coverage.
+pub spec fn CulvertReport.is_true_of(
+  self,
+  grid: Grid,
+  flow: Flow,
+  placements: [Placement],
+  at: Int,
+) -> Bool {
+  ends = placements.get(at) else return false
+  inlet = inlet_index(grid, flow, ends)
+  identical(@ends, ends)
+    and if @intake is some(water) {
+      is_land(grid, inlet)
+        and grid.contains(water.inlet)
+        and index_at(grid, water.inlet) == inlet
+        and identical(water.area, exact_area(grid, flow.drained_count(grid, inlet)))
+        and identical(
+          water.direct_area,
+          exact_area(grid, direct_count(grid, flow, placements, at, grid.kinds.size)),
+        )
+        and (water.next else placements.size) == next_culvert(grid, flow, placements, ends)
+        and water.next != placements.size
+    } else {
+      inlet == -1
+    }
+}
+
+// The land that drains through culvert `at` is its direct land, and that of the culverts that have
+// it as their next. No cell is left out or counted twice.
+pub spec fn adds_up(grid: Grid, flow: Flow, placements: [Placement], at: Int) -> Bool {
+  ends = placements.get(at) else return false
+  flow.drained_count(grid, inlet_index(grid, flow, ends))
+    == direct_count(grid, flow, placements, at, grid.kinds.size) + placements.sum(other => {
+      if next_culvert(grid, flow, placements, other) == at {
+        flow.drained_count(grid, inlet_index(grid, flow, other))
+      } else {
+        0
+      }
+    })
 }
