@@ -8,7 +8,7 @@ import ./src/doubts { Coverage, Doubts, are_thorough, touches_unknown }
 import ./src/flood { Flow, are_counted }
 import ./src/grid { Cell, Grid, GridError, given_at, index_at, is_acceptable, is_land, is_missing }
 import ./src/pit { Pit, is_under_water }
-import ./src/placing { Culvert, CulvertError, Placement }
+import ./src/placing { Culvert, CulvertError, Placement, are_placed_from }
 import ./src/snap { Snap, has_stream_within }
 import ./src/streams { Stream, are_joined, drains_enough, is_drawn }
 
@@ -82,6 +82,8 @@ export fn Terrain.with_culverts(
   claim if succeeds {
     result.grid.cell_size == cell_size and result.grid.shows(elevations, no_data)
   }
+
+  claim if succeeds { are_placed_from(result.placements, culverts) }
 
   var grid = Grid.new(columns, rows, cell_size, elevations, no_data)
   placements = placing.place(grid, culverts, radius)

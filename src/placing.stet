@@ -34,14 +34,22 @@ fn name_end(culvert: Size, end: Cell) -> Text {
 
 // An end only takes a cell that's nearer to it than to any other, so no two come to the same one.
 pub fn place(grid: Grid, culverts: [Culvert], radius: F64) -> List<Placement> fails CulvertError {
+  claim if succeeds { radius >= 0.0 and are_placed_from(result, culverts) }
+
   if not (radius >= 0.0) { fail :bad_radius }
 
-  var ends = List<Cell>()
-  for culvert in culverts { ends.extend([culvert.a, culvert.b]) }
+  ends = List.filled_by(2 * culverts.size, at => if at % 2 == 0 {
+    culverts[at / 2].a
+  } else {
+    culverts[at / 2].b
+  })
+
   by_row = ends.filter(end => grid.contains(end)).sorted_by(end => end.row)
 
   var seen = Set<Cell>(), moves = List<Snap>()
   for at, end in ends {
+    invariant moves.size == at and every k, move in moves { move.from == ends[k] }
+
     culvert = at / 2
     if not grid.contains(end) { fail :outside_grid(culvert, end) }
     if not seen.add(end) { fail :repeated_end(culvert, end) }
@@ -52,6 +60,13 @@ pub fn place(grid: Grid, culverts: [Culvert], radius: F64) -> List<Placement> fa
   }
 
   List.filled_by(culverts.size, at => Placement { a: moves[2 * at], b: moves[2 * at + 1] })
+}
+
+// The placements are those of the caller's culverts, in the caller's order.
+pub spec fn are_placed_from(placements: [Placement], culverts: [Culvert]) -> Bool {
+  placements.size == culverts.size and every at, ends in placements {
+    ends.a.from == culverts[at].a and ends.b.from == culverts[at].b
+  }
 }
 
 // The other ends that are at most `reach` columns and rows from this one.
