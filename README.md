@@ -1,7 +1,8 @@
 # drainage
 
 A library for a Rust mapping tool. Give it a grid of elevations, and it fills the pits, works out where
-water flows, and answers two questions: where are the streams, and how much land drains to this point?
+water flows, and answers two questions: where are the streams, and how much land drains to this point? Give
+it your culverts too, and it carries the water under your roads.
 
 ## Using it
 Build the crate:
@@ -45,6 +46,8 @@ fn main() -> Result<(), Box<dyn std::error::Error>> {
 | Call | What it gives |
 |-|-|
 | `Terrain::new` | The handle, which threads can share. Elevations are `f32`, and NaN is always missing data. |
+| `Terrain::with_culverts` | The same, with a list of culverts and the radius that their ends may move within. |
+| `culverts()` | Each culvert, in your order: where its ends moved, and the water that it takes. |
 | `streams(min_area)` | Each stretch between junctions: its cells, area and coverage, and the stretch it flows into. |
 | `catchment_near(point, min_area, radius)` | Where the point moved, and that cell's boundary, area and coverage, and any pit that it's in. |
 | `catchment_at(cell)` | The same for exactly that cell, with no snapping. |
@@ -52,16 +55,54 @@ fn main() -> Result<(), Box<dyn std::error::Error>> {
 | `filled_elevations()` | The grid with its pits filled. |
 
 Positions are columns and rows from the top left, and a boundary's corners lie on the grid lines. Lengths
-are in the cell size's unit. Bad input comes back as a `GridError` or a `QueryError`.
+are in the cell size's unit. Bad input comes back as a `GridError`, a `CulvertError` or a `QueryError`.
+Cells are square, so project a grid in degrees first.
 
-Cells are square, so project a grid in degrees first. Where a catchment's cells meet at just a corner, its
-outline touches itself. If you write a strict polygon format, split the outline there.
+A boundary is a list of `pieces`, each with its `outline` and `holes`. A piece is cells that are joined by sides
+or corners, and without culverts there's just one. The first holds your point, and the rest follow by their
+first cells, row by row. Where cells meet at just a corner, the outline touches itself. If you write a strict
+polygon format, split the outline there.
 
-hosts/rust is a small caller. It makes up a `valley` or a `plateau`, and draws its streams and one
-catchment. Streams that may drain more land than the map shows are purple.
+hosts/rust is a small caller. It makes up a `valley` or a `plateau`, and draws its streams and every piece of
+one catchment. Streams that may drain more land than the map shows are purple. A road crosses the valley, and
+the caller lists its culverts and draws them in orange.
 
     cargo run --manifest-path hosts/rust/Cargo.toml -- valley 100 140 dist/map.bmp
     cargo test --manifest-path hosts/rust/Cargo.toml
+
+## Culverts
+A survey shows a road bank as a dam. To let water through it, give each culvert's two ends, in either order:
+
+```rust
+let pipes = [Culvert { a: Cell { column: 2, row: 0 }, b: Cell { column: 2, row: 3 } }];
+let terrain = Terrain::with_culverts(5, 4, 10.0, &elevations, None, &pipes, 10.0)?;
+for culvert in terrain.culverts()? {
+    println!("the ends moved to {:?} and {:?}", culvert.ends.a.to, culvert.ends.b.to);
+    match culvert.intake {
+        Some(water) => println!("{} m² enters at {:?}", water.area, water.inlet),
+        None => println!("it's dry"),
+    }
+}
+```
+
+- **The ends move.** Each goes to the lowest surveyed ground within the radius, among the cells that are
+  strictly nearer to it than to every other end that you gave. Ties go to the nearest, and then to the first,
+  row by row. A radius of 0 moves nothing.
+- **Keep the radius small.** Too wide a radius moves an end along the bank, away from its creek, to whatever is
+  lowest. Use about the error of your positions, and look at the `distance` that each end moved. The search
+  also takes longer, by the square of the radius.
+- **Refusals.** The whole request is refused if the radius isn't zero or more, or if an end is outside the grid,
+  repeats an earlier end or has no surveyed cell to take. The error has the first culvert at fault, counting
+  from 0. A `TerrainWithCulvertsFailure` holds that `CulvertError`, or else a `GridError`.
+- **Water.** A pipe joins just its two ends, works both ways and never runs full. Water on the cells between
+  crosses over it. Pits fill with the ends counted as neighbors, and an end that fills higher than the other
+  sends all its water through the pipe. Ends that fill to the same height are neighbors in that flat or pit, a
+  straight line apart, so a drowned culvert may be dry. Paths and streams step from end to end, and snaps,
+  areas, pits and marks all follow the water.
+- **The list.** A culvert is dry, and has no `intake`, if neither end drains straight to the other. Otherwise
+  you get the `inlet` where water enters, and the `area` and `coverage` of that cell's catchment. `direct_area`
+  is the part that passes through no other culvert first, and `next` is the position in the list of the next
+  culvert that the water passes through, if any.
 
 ## What it decides
 - **Flats.** Water crosses dead-level ground by the shortest way to an outlet, so streams there are
@@ -91,29 +132,31 @@ catchment. Streams that may drain more land than the map shows are purple.
   a valley that leaves the map can't be told from half of a lake basin, so some marks are false alarms.
 - **Equal heights.** A lake held back beyond the data can settle a tie another way. So where water that's in
   doubt meets a flat, a pit with equal heights or two equally steep ways down, all that it could take is
-  marked `may_take_overflow`. In whole meters, that marks 18% of the catchments in the demo's valley that
-  would otherwise be complete, and 5 to 40% on other made-up hills. On land so gentle that it rounds to wide
-  terraces, it marks up to 60%, so use unrounded heights if you have them.
+  marked `may_take_overflow`. In whole meters, that marks 18% of the catchments that would otherwise be
+  complete in the demo's valley, without its road, and 5 to 40% on other made-up hills. On land so gentle that
+  it rounds to wide terraces, it marks up to 60%, so use unrounded heights if you have them.
 - **Complete** means that no land beyond the data can drain to the point. It doesn't say that the point
   couldn't lie under such a lake, which can also shift surveyed land between catchments where heights are
-  equal. On crops of whole-meter hills, up to about one complete catchment in 1,000 grew that way.
+  equal. On crops of whole-meter hills, up to about one complete catchment in 1,000 grew that way. A lake that
+  drowns a culvert can shift surveyed land too, since the upper end then needn't drain through the pipe.
 
 On one core, a grid of 2,000 by 2,000 takes a second or two, and 5,000 by 5,000 takes 10 to 20 seconds and
 about 30 bytes a cell. Pure noise of that size takes about 40 seconds. A catchment that covers the whole of
-the larger grid takes under a second.
+the larger grid takes about a second. A thousand culverts with a radius of two cells add about a tenth to the
+time, and their list takes under half a second, and 4 more bytes a cell while it's made.
 
 ## What's proved, and what's tested
-Proved, for every grid:
-- **The grid.** It's refused exactly if it's empty, too large or the wrong length, or has a bad cell size
-  or an infinite elevation. Each cell has the elevation that you gave it. Missing data is a
-  gap if land encloses it, and otherwise is off the map.
+Proved, for every grid, and however its culverts lie:
+- **The grid.** `Terrain::new` refuses it exactly if it's empty, too large or the wrong length, or has a bad
+  cell size or an infinite elevation, and `with_culverts` refuses those too. Each cell has the elevation that
+  you gave it. Missing data is a gap if land encloses it, and otherwise is off the map.
 - **Water.** The flood comes to an end, and water from every cell on the map leaves the map. It never
   climbs on the filled ground, and each pit is filled exactly to where it spills. `flow_path` always
   finishes, and only refuses a cell that's not on the map. Which way down water takes is only tested.
 - **Catchments.** The area is that of just the cells whose `flow_path` passes the outlet, each counted
   once, and `gap_area` is that of the gaps among them. The boundary's rings are closed, and pass once
-  along each side between one of those cells and any other, and nowhere else. That the outer ring is the
-  `outline`, and that a ring lists only its turns, are only tested.
+  along each side between one of those cells and any other, and nowhere else. Which piece a ring belongs
+  to, which is its `outline`, the order of the pieces, and that a ring lists only its turns, are only tested.
 - **Streams.** They hold every cell that drains `min_area`, and no other. Each follows the flow, ends on
   the first cell of the one that it flows into or else at the border, and has the area that drains to it.
   That they're cut just at junctions, with no cell in two of them but a junction, is only tested.
@@ -127,18 +170,24 @@ Proved, for every grid:
 - **Pits.** A pit is reported exactly if the point is under water, with that point's depth. Its spill is the
   first dry, surveyed cell that the point's water comes to, and its area and coverage are those of that cell's
   catchment, which includes all of the point's.
+- **Culverts.** The list has your culverts in your order, each with two ends that no other shares. One is dry
+  exactly if neither end drains straight to the other. Otherwise its inlet is the end that does, with the area
+  and coverage of that cell's catchment. Its direct area is that of just the cells whose water enters it before
+  any other culvert, and its next is the first that the water enters after it. Its area is its direct area plus
+  the areas of those that have it as their next. Where the ends move, which culverts are refused, and that the
+  higher end always drains through the pipe, are only tested.
 
 Areas and distances there are floats, so they're right up to rounding. NOTES.md says how much of it
 `min_area` and `radius` allow for.
 
-Tested, on drawn and generated land:
+Tested, on drawn and generated land, with and without culverts:
 - Water takes the steepest way down a slope, even in a filled pit, and a shortest way across a dead flat.
   A road across a valley changes no flow further up it.
 - Surveying more land, with walls and chasms in it, adds none of that land to a complete catchment, whatever
   heights are equal. The catchment also keeps the same cells, unless heights are equal and a lake rises to
-  it. The overflow mark agrees with a slow, plain search.
-- Filled heights, areas, boundaries, streams, snaps and pits agree with plain versions, such as following
-  a drop from each cell.
+  it, or a lake drowns a culvert. The overflow mark agrees with a slow, plain search.
+- Filled heights, areas, boundaries, streams, snaps, pits, the moves of culverts' ends and their list agree
+  with plain versions, such as following a drop from each cell.
 - Streams and snaps are the same at decimal cell sizes from 0.000001 to 999.
 - A refusal gives the right reason, and the calls work from Rust, on several threads and on 4 million
   cells. No proof covers the crate's Rust side, or the demo.
