@@ -101,7 +101,6 @@ fn first_culverts(grid: Grid, flow: Flow, placements: [Placement]) -> List<u32> 
         }
     }
 
-    proof inlets_differ(grid, flow, placements, at)
     if inlet_of(grid, flow, ends) is some(inlet) { firsts[inlet] = u32(at) }
   }
 

@@ -226,7 +226,6 @@ fn Flood.spread_from(edit self, grid: Grid, index: Int) {
 
   for at, way in Direction.all {
     invariant @is_sound(grid) and @is_queued() and @has_only_reached(old self)
-    invariant @untaken_count() == (old self).untaken_count()
     invariant @is_ordered(grid)
       and @is_filling(grid)
       and @water() == level

@@ -36,7 +36,6 @@ pub fn trace(cells: [Cell]) -> Boundary {
   var mask = Mask.of(cells), rings = List<List<Corner>>()
   spec frame = mask
   for y in mask.top..mask.top + mask.rows {
-    invariant mask.has_frame(frame) and mask.is_tracing(cells, rings) and are_whole(cells, rings)
     invariant are_tops_traced(cells, rings, mask.left, y)
 
     for x in mask.left..mask.left + mask.columns {

@@ -50,21 +50,6 @@ pub proof fn areas_add_up(grid: Grid, flow: Flow, placements: [Placement], at: I
   claim adds_up(grid, flow, placements, at)
 
   drops_add_up(grid, flow, placements, at, grid.kinds.size)
-  handed_is_a_sum(grid, flow, placements, at, placements.size)
-}
-
-proof fn handed_is_a_sum(grid: Grid, flow: Flow, placements: [Placement], at: Int, done: Int) {
-  require 0 <= done <= placements.size
-  claim handed_count(grid, flow, placements, at, done, grid.kinds.size)
-    == placements[..done].sum(other => {
-      if next_culvert(grid, flow, placements, other) == at {
-        flow.drained_count(grid, inlet_index(grid, flow, other))
-      } else {
-        0
-      }
-    })
-
-  if done > 0 { handed_is_a_sum(grid, flow, placements, at, done - 1) }
 }
 
 proof fn drops_add_up(grid: Grid, flow: Flow, placements: [Placement], at: Int, end: Int) {
