@@ -142,7 +142,7 @@ for culvert in terrain.culverts()? {
 
 On one core, a grid of 2,000 by 2,000 takes a second or two, and 5,000 by 5,000 takes 10 to 20 seconds and
 about 30 bytes a cell. Pure noise of that size takes about 40 seconds. A catchment that covers the whole of
-the larger grid takes about a second. A thousand culverts with a radius of two cells add about a tenth to the
+the larger grid takes about a second. A thousand culverts with a radius of two cells add up to a tenth to the
 time, and their list takes under half a second, and 4 more bytes a cell while it's made.
 
 ## What's proved, and what's tested

@@ -43,15 +43,19 @@ pub fn Catchment.of(
     proof feeders_share_out(grid, flow, index)
     cells.push(grid.cell_at(index))
     if grid.kinds[index] == :gap { gap_count += 1 }
-    for at, way in Direction.all {
+    for at in 0..Int(Direction.pipe) {
       invariant every waiting in pending { is_land(grid, waiting) }
       invariant every start in 0..grid.kinds.size {
         times_found(grid, flow, cells, pending, start) + ways_in(grid, flow, start, index, at)
           == Int(flow.drains_to(grid, start, outlet))
       }
 
+      way = Direction.all[at]
       if flow.is_fed_from(grid, index, way) { pending.push(grid.neighbor(index, way)) }
     }
+
+    // That loop is only unrolled if the pipe is left out of it.
+    if flow.is_fed_from(grid, index, :pipe) { pending.push(grid.neighbor(index, :pipe)) }
   }
 
   proof cells_add_up(grid, flow, cells, outlet, grid.kinds.size)

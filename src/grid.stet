@@ -6,7 +6,7 @@
 
 part proofs/grid
 
-import hint
+import arrays
 
 // A cell of the caller's grid. Column 0 of row 0 is the first elevation, at the top left.
 pub data Cell { column: Int, row: Int }
@@ -73,11 +73,14 @@ pub type Grid {
   other_ends: Map<Int, Int>,
   // Whether each block of indexes holds an end. It spares nearly every cell a look in that map.
   piped_blocks: List<Bool>,
+  // What a step in each direction adds to an index. That's quicker to look up than to work out.
+  offsets: [Int; 9],
 }
   claim @kinds.size == (@columns + 2) * (@rows + 2) and @kinds.size <= max_indexes
   claim @ground.size == @kinds.size and every height in @ground { not height.is_nan() }
   claim @cell_size > 0.0 and @cell_size * @cell_size > 0.0 and (@cell_size * @cell_size).is_finite()
   claim has_margin(@kinds, @columns, @rows)
+  claim every way: Direction { @offsets[Int(way)] == beside(0, way, @columns + 2) }
   claim @piped_blocks.size == @kinds.size / block_size + 1
   claim every end, other in @other_ends {
     is_kind(@kinds, end, :surveyed)
@@ -138,7 +141,8 @@ pub fn Grid.new(columns: Size, rows: Size, cell_size: F64, elevations: [F32], no
 
   remove_open_gaps(edit kinds, stride)
   piped_blocks = List.filled(size / block_size + 1, false)
-  Grid { columns, rows, cell_size, kinds, ground, other_ends: Map(), piped_blocks }
+  offsets = arrays.map(Direction.all, way => offset(way, stride))
+  Grid { columns, rows, cell_size, kinds, ground, other_ends: Map(), piped_blocks, offsets }
 }
 
 // Makes two cells neighbors.
@@ -223,35 +227,31 @@ pub fn Grid.cell_at(self, index: Int) -> Cell {
   Cell { column: index % (@columns + 2) - 1, row: index / (@columns + 2) - 1 }
 }
 
-// Few cells have a pipe. The hints here and below keep its code out of the loops over every cell.
 pub inline fn Grid.neighbor(self, index: Int, way: Direction) -> Int {
   claim result == step(self, index, way) and step(self, result, way.opposite()) == index
 
-  if way == :pipe and @piped_blocks[index / block_size] {
-    hint.cold_path()
-    return @other_end(index)
-  }
-
-  index + offset(way, @columns + 2)
+  if way == :pipe and @piped_blocks[index / block_size] { return @other_end(index) }
+  index + @offsets[Int(way)]
 }
 
-fn Grid.other_end(self, index: Int) -> Int {
-  hint.no_inline()
-  @other_ends.get(index) else index
-}
+fn Grid.other_end(self, index: Int) -> Int { @other_ends.get(index) else index }
 
 // How far that neighbor is, in cells.
 pub inline fn Grid.step_length(self, index: Int, way: Direction) -> F32 {
   claim result >= 0.0 and result.is_finite()
 
-  if way != :pipe { return way.length }
-  hint.cold_path()
-  @pipe_length(index)
+  if way == :pipe { @pipe_length(index) } else { way.length }
 }
 
 fn Grid.pipe_length(self, end: Int) -> F32 {
-  hint.no_inline()
-  F32(F64(squared_distance(@cell_at(end), @cell_at(@other_end(end)))).sqrt())
+  square_root(squared_distance(@cell_at(end), @cell_at(@other_end(end))))
+}
+
+fn square_root(square: Int) -> F32 {
+  require square >= 0
+  claim result >= 0.0 and result.is_finite()
+
+  F32(F64(square).sqrt())
 }
 
 pub fn squared_distance(a: Cell, b: Cell) -> Int {
@@ -273,7 +273,7 @@ pub fn Grid.way_off(self, index: Int) -> Direction? {
 
   // A pipe never does, so there's no need to look for one.
   for way in Direction.all {
-    if not @is_on_map(index + offset(way, @columns + 2)) { return way }
+    if not @is_on_map(index + @offsets[Int(way)]) { return way }
   }
 
   none

@@ -74,6 +74,13 @@ fn find_starts(grid: Grid, flow: Flow, counts: [u32], min_area: F64) -> Map<Int,
         and is_stream(grid, counts, min_area, grid.neighbor(index, way))
     })
 
+    // A cell that's left out has one feeder, so a stream does come to it.
+    prove if feeders == 1 {
+      any way: Direction {
+        feeds(grid, flow, counts, min_area, step(grid, index, way), index)
+      }
+    }
+
     if feeders != 1 { starts.put(index, starts.size) }
   }
 
