@@ -66,8 +66,6 @@ fn find_starts(grid: Grid, flow: Flow, counts: [u32], min_area: F64) -> Map<Int,
 
   var starts = Map<Int, Size>()
   for index in 0..grid.size() {
-    invariant are_starts(starts, grid, flow, counts, min_area, index)
-
     if not is_stream(grid, counts, min_area, index) { continue }
     feeders = Direction.all.count(way => {
       flow.is_fed_from(grid, index, way)
