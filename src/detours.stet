@@ -101,11 +101,23 @@ fn Detours.take_rivals(edit self, grid: Grid, top: Int, down: Direction, is_forc
     is_lower = grid.kinds[foot] == :surveyed and grid.ground[foot] < grid.ground[top]
     if not is_lower or foot == grid.neighbor(top, down) { continue }
 
-    if are_rival_ways(grid, top, down, way) or is_forced and is_steeper(grid, top, way, down) {
+    (taken, other) = (earliest_way(grid, top, down), earliest_way(grid, top, way))
+    if are_rival_ways(grid, top, taken, other)
+        or is_forced and is_steeper(grid, top, other, taken) {
       @marks[foot].is_detour = true
       @reach(foot)
     }
   }
+}
+
+// If a pipe's ends are side by side, two directions make the same step. Ties go by the earlier.
+fn earliest_way(grid: Grid, from: Int, way: Direction) -> Direction {
+  if way != :pipe { return way }
+  for other in Direction.all {
+    if grid.neighbor(from, other) == grid.neighbor(from, way) { return other }
+  }
+
+  way
 }
 
 // Queues a cell when it's first reached, and once more if it then becomes a fork.

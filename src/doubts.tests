@@ -93,6 +93,17 @@ test "a lake could drown a pipe, and send water by a steeper way" {
   expect fed_from_beyond(grid, wider)[same_place(grid, wider, valley)]
 }
 
+test "a pipe between cells that are side by side keeps their place among equal ways down" {
+  // From the 9 on the south edge, north-west comes before north-east, with the pipe or without it.
+  survey = Survey {
+    ..surveys.drawn("0000000\n0zz1zz0\n0z2z2z0\n0z3z3z0\n0zz9zz0"),
+    pipes: [(Cell { column: 3, row: 4 }, Cell { column: 2, row: 3 })],
+  }
+
+  grid = survey.grid()
+  expect not find(grid, Flow.new(grid))[grid.index_of(Cell { column: 4, row: 3 })].may_take_overflow
+}
+
 // Two surveyed neighbors whose water first meets missing data at different cells, their `exits`.
 data Pass { sides: [Int; 2], exits: [Int; 2], level: F32 }
 
@@ -252,13 +263,21 @@ fn plain_overflows_with_ties(grid: Grid, flow: Flow) -> List<Bool> {
 }
 
 // The test that extends the survey seldom sees a mark that's missing, and never one too many.
-test "the overflow mark is just where a plain search puts it" (landscape: Landscape, seed: Int) {
+fn expect_plain_overflows(landscape: Landscape, seed: Int) {
   for survey in [surveys.generated(landscape, seed, 12), surveys.walled(seed)] {
     grid = survey.bare_and_piped(seed).grid()
     flow = Flow.new(grid)
     expect find(grid, flow).map(doubts => doubts.may_take_overflow)
       == plain_overflows_with_ties(grid, flow)
   }
+}
+
+test "the overflow mark is just where a plain search puts it" (landscape: Landscape, seed: Int) {
+  expect_plain_overflows(landscape, seed)
+}
+
+test "so it is where a short pipe ties with another way down" {
+  expect_plain_overflows(:hills, -11)
 }
 
 test "nothing is marked for a tie where no two heights are equal" (
