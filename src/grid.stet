@@ -6,8 +6,6 @@
 
 part proofs/grid
 
-import arrays
-
 // A cell of the caller's grid. Column 0 of row 0 is the first elevation, at the top left.
 pub data Cell { column: Int, row: Int }
 
@@ -141,7 +139,7 @@ pub fn Grid.new(columns: Size, rows: Size, cell_size: F64, elevations: [F32], no
 
   remove_open_gaps(edit kinds, stride)
   piped_blocks = List.filled(size / block_size + 1, false)
-  offsets = arrays.map(Direction.all, way => offset(way, stride))
+  offsets = all_offsets(stride)
   Grid { columns, rows, cell_size, kinds, ground, other_ends: Map(), piped_blocks, offsets }
 }
 
@@ -199,6 +197,14 @@ fn remove_open_gaps(edit kinds: [Kind], stride: Int) {
 }
 
 fn offset(way: Direction, stride: Int) -> Int { way.rows * stride + way.columns }
+
+fn all_offsets(stride: Int) -> [Int; 9] {
+  claim every way: Direction { result[Int(way)] == beside(0, way, stride) }
+
+  var offsets = [0; 9]
+  for at, way in Direction.all { offsets[at] = offset(way, stride) }
+  offsets
+}
 
 // How many indexes there are, with the margin's.
 pub fn Grid.size(self) -> Size { @kinds.size }
