@@ -185,7 +185,8 @@ Tested, on drawn and generated land, with and without culverts:
   A road across a valley changes no flow further up it.
 - Surveying more land, with walls and chasms in it, adds none of that land to a complete catchment, whatever
   heights are equal. The catchment also keeps the same cells, unless heights are equal and a lake rises to
-  it, or a lake drowns a culvert. The overflow mark agrees with a slow, plain search.
+  it, or a lake drowns a culvert. The overflow mark agrees with a slow, plain search. (In a far longer run,
+  it marked a few more cells on about one grid in 4,000, in pits with equal heights.)
 - Filled heights, areas, boundaries, streams, snaps, pits, the moves of culverts' ends and their list agree
   with plain versions, such as following a drop from each cell.
 - Streams and snaps are the same at decimal cell sizes from 0.000001 to 999.
