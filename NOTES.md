@@ -1,5 +1,10 @@
 # Notes
 
+## Open questions
+- **Should a short stream be left out if a longer one drains through it?** It isn't. The ticket on least lengths
+  leaves out all the shorter streams, and joins nothing afresh. But the longer one would then stop in the middle
+  of the map, or be said to leave it with the wrong area, and that breaks rule 5. So a few short streams stay.
+
 ## Rules that must always hold
 1. Water from every cell finds a way off the map, even across a flat lake bed, and never climbs once the
    pits are filled.
@@ -40,5 +45,9 @@ They all hold however the culverts lie: uphill, crossing, drowned or in a ring.
   grid with no two heights equal. Rule 3 needs that.
 - A point may be snapped from a cell with no data, but not from outside the grid. Of stream cells that
   are equally near and drain the same area, it takes the first, counting row by row.
-- A distance or an area that misses `radius` or `min_area` by one part in 10^12 or less meets it, so that
-  three cells of 0.1 are within 0.3. The distance that's reported is never more than the radius.
+- A least length leaves out a shorter stream unless one that stays flows into it, even if it's just the cell
+  where they leave the map. The streams that stay keep their cells, length, area, coverage and order.
+- A question about streams is checked in this order: the area, and then the least length.
+- A distance, an area or a length that misses `radius`, `min_area` or `min_length` by one part in 10^12 or less
+  meets it, so that three cells of 0.1 are within 0.3. The distance that's reported is never more than the
+  radius, but a stream's length isn't raised to `min_length`.
