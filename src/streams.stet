@@ -4,7 +4,9 @@ part proofs/streams
 
 import ./doubts { Coverage, Doubts }
 import ./flood { Flow, are_counted }
-import ./grid { Cell, Direction, Grid, exact_area, index_at, is_land, rounding, step }
+import ./grid {
+  Cell, Direction, Grid, exact_area, index_at, is_land, rounding, squared_distance, step,
+}
 
 // A stretch of stream, from a source or a junction to the next junction or the border of the map.
 pub data Stream {
@@ -12,6 +14,8 @@ pub data Stream {
   cells: List<Cell>,
   // The position in the list of the stream that it flows into, or none if it leaves the map.
   flows_into: Size?,
+  // The sum of the straight lines from the middle of each of its cells to the middle of the next.
+  length: F64,
   // The area that drains to it, just above the junction or where it leaves the map.
   area: F64,
   // Whether that area is known to end within the data.
@@ -107,8 +111,21 @@ fn stretch_from(
     (last, next) = (next, flow.receiver(grid, next))
   }
 
-  area = grid.area_of(counts[last])
-  Stream { cells, flows_into: starts.get(next), area, coverage: doubts[last].coverage() }
+  (length, area) = (length_in_cells(cells) * grid.cell_size, grid.area_of(counts[last]))
+  Stream { cells, flows_into: starts.get(next), length, area, coverage: doubts[last].coverage() }
+}
+
+// Each addition makes up for the rounding of the one before, as in Kahan's sum. A plain sum of
+// 100,000 diagonal steps would be out by more than `rounding` allows for.
+fn length_in_cells(cells: [Cell]) -> F64 {
+  var total = 0.0, excess = 0.0
+  for k in 1..cells.size {
+    added = F64(squared_distance(cells[k - 1], cells[k])).sqrt() - excess
+    rounded = total + added
+    (total, excess) = (rounded, (rounded - total) - added)
+  }
+
+  total
 }
 
 // How many of its cells are its own, which leaves out a junction that it ends at.
