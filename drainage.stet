@@ -11,6 +11,7 @@ import ./src/pit { Pit, is_under_water }
 import ./src/placing { Culvert, CulvertError, Placement, are_placed_from }
 import ./src/snap { Snap, has_stream_within }
 import ./src/streams { Stream, are_joined, drains_enough, is_drawn }
+import ./src/thinning
 
 // Why a question about a terrain was refused.
 pub type QueryError =
@@ -19,6 +20,7 @@ pub type QueryError =
   | bad_min_area
   | bad_radius
   | no_stream_nearby
+  | bad_min_length
 
 QueryError is Shown {
   fn text(self) -> Text {
@@ -28,6 +30,7 @@ QueryError is Shown {
       :bad_min_area => "the area at which a stream begins must be zero or more"
       :bad_radius => "the radius to snap within must be zero or more"
       :no_stream_nearby => "there's no stream within that radius of the point"
+      :bad_min_length => "the least length of a stream must be zero or more"
     }
   }
 }
@@ -201,6 +204,15 @@ export fn Terrain.streams(self, min_area: F64) -> List<Stream> fails QueryError 
 
   if not (min_area >= 0.0) { fail :bad_min_area }
   streams.network(@grid, @flow, @counts, @doubts, min_area)
+}
+
+// The same streams, without those that are shorter than `min_length`. A short one stays if a long
+// one drains through it, so that they still join up.
+export fn Terrain.streams_at_least(self, min_area: F64, min_length: F64) -> List<Stream>
+    fails QueryError {
+  if not (min_area >= 0.0) { fail :bad_min_area }
+  if not (min_length >= 0.0) { fail :bad_min_length }
+  thinning.thin(@streams(min_area), min_length)
 }
 
 // The catchment of exactly this cell, whether or not it's on a stream.
