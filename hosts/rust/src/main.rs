@@ -12,6 +12,7 @@ const SIDE: usize = 240;
 const ROAD_ROW: usize = 64;
 const HECTARE: f64 = 10_000.0;
 const STREAM_AREA: f64 = 1.5 * HECTARE;
+const STREAM_LENGTH: f64 = 50.0;
 const SNAP_RADIUS: f64 = 100.0;
 
 fn main() -> ExitCode {
@@ -59,7 +60,7 @@ fn run(args: &[String]) -> Result<(), Box<dyn Error>> {
 
     let mut picture = Picture::of(&land);
     let middle = |cell: &Cell| (cell.column as f64 + 0.5, cell.row as f64 + 0.5);
-    for stream in terrain.streams(STREAM_AREA)? {
+    for stream in terrain.streams_at_least(STREAM_AREA, STREAM_LENGTH)? {
         let color = match stream.coverage {
             Coverage::Complete => [0, 60, 230],
             Coverage::PossiblyIncomplete(_) => [190, 0, 190],

@@ -1,7 +1,7 @@
 use mapper::{cell, Land};
 use std::thread;
 use stet_drainage::{
-    stet, Coverage, Culvert, CulvertError, GridError, QueryError, Terrain,
+    stet, Coverage, Culvert, CulvertError, GridError, QueryError, Stream, Terrain,
     TerrainWithCulvertsFailure,
 };
 
@@ -126,7 +126,30 @@ fn a_refused_question_leaves_the_handle_usable() {
         terrain.catchment_near(&cell(10, 20), 5_000.0, 100.0),
         Err(stet::Error::Failed(QueryError::NoStreamNearby))
     ));
+    let error = terrain.streams_at_least(5_000.0, -1.0).unwrap_err();
+    assert_eq!(
+        error.to_string(),
+        "the least length of a stream must be zero or more"
+    );
     assert_eq!(terrain.streams(5_000.0).unwrap().len(), 2);
+}
+
+#[test]
+fn the_valley_loses_its_scraps_of_stream_and_still_joins_up() {
+    let terrain = Land::valley(240).with_road(64).terrain().unwrap();
+    let all = terrain.streams(15_000.0).unwrap();
+    let drawn = terrain.streams_at_least(15_000.0, 50.0).unwrap();
+    let short = |streams: &[Stream]| streams.iter().filter(|each| each.length < 50.0).count();
+    assert_eq!((all.len(), short(&all), short(&drawn)), (240, 66, 37));
+    assert_eq!(drawn.len() - short(&drawn), all.len() - short(&all));
+
+    for stream in &drawn {
+        let end = stream.cells.last().unwrap();
+        match stream.flows_into {
+            Some(next) => assert_eq!(drawn[next].cells[0], *end),
+            None => assert_eq!(terrain.flow_path(end).unwrap().len(), 1),
+        }
+    }
 }
 
 #[test]

@@ -32,8 +32,22 @@ fn exercise(name: &str, land: Land) {
         );
     }
 
+    let start = Instant::now();
+    let drawn = terrain.streams_at_least(0.0, 50.0).unwrap();
+    let thinned = start.elapsed();
+    let long_count = drawn.into_iter().filter(|each| each.length >= 50.0).count();
+
     // With no least area, every cell is a stream, so the mouths share out the whole map.
+    let start = Instant::now();
     let mut mouths = terrain.streams(0.0).unwrap();
+    println!(
+        "{name}: streams in {:.1?}, or {thinned:.1?} with a least length",
+        start.elapsed()
+    );
+    assert_eq!(
+        mouths.iter().filter(|each| each.length >= 50.0).count(),
+        long_count
+    );
     mouths.retain(|stream| stream.flows_into.is_none());
     let total: f64 = mouths.iter().map(|mouth| mouth.area).sum();
     assert_eq!(total, (land.side as f64 * CELL_SIZE).powi(2));
