@@ -11,7 +11,7 @@ import ./src/pit { Pit, is_under_water }
 import ./src/placing { Culvert, CulvertError, Placement, are_placed_from }
 import ./src/snap { Snap, has_stream_within }
 import ./src/streams { Stream, are_joined, drains_enough, is_drawn }
-import ./src/thinning
+import ./src/thinning { is_thinned }
 
 // Why a question about a terrain was refused.
 pub type QueryError =
@@ -210,6 +210,15 @@ export fn Terrain.streams(self, min_area: F64) -> List<Stream> fails QueryError 
 // one drains through it, so that they still join up.
 export fn Terrain.streams_at_least(self, min_area: F64, min_length: F64) -> List<Stream>
     fails QueryError {
+  claim succeeds == (min_area >= 0.0 and min_length >= 0.0)
+  claim if succeeds { is_thinned(result, @streams(min_area), min_length) }
+
+  // Whatever is left out, no stream stops in the middle of the map or has the wrong area.
+  claim if succeeds { are_joined(result, @grid, @flow) }
+  claim if succeeds {
+    every stream in result { stream.is_stretch(@grid, @flow, @counts, min_area) }
+  }
+
   if not (min_area >= 0.0) { fail :bad_min_area }
   if not (min_length >= 0.0) { fail :bad_min_length }
   thinning.thin(@streams(min_area), min_length)
