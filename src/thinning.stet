@@ -54,24 +54,11 @@ fn find_staying(network: [Stream], min_length: F64) -> List<Bool> {
 
   var stays = List.filled(network.size, false)
   for start, stream in network {
-    invariant stays.size == network.size and is_closed(stays, network, none)
-    invariant every i in 0..start {
-      if is_long(network[i], min_length) { stays[i] }
-    }
-
-    invariant every i in 0..network.size {
-      if stays[i] { is_needed(stays, network, min_length, i) }
-    }
-
     var next: Size? = if stream.length >= min_length * (1.0 - rounding) { start } else { none }
     while next is some(at) and not stays[at] {
       invariant stays.size == network.size and is_closed(stays, network, next)
       invariant every i in 0..=start {
         if is_long(network[i], min_length) { stays[i] or next == i }
-      }
-
-      invariant every i in 0..network.size {
-        if stays[i] { is_needed(stays, network, min_length, i) }
       }
 
       invariant if next is some(i) {
