@@ -48,7 +48,8 @@ fn main() -> Result<(), Box<dyn std::error::Error>> {
 | `Terrain::new` | The handle, which threads can share. Elevations are `f32`, and NaN is always missing data. |
 | `Terrain::with_culverts` | The same, with a list of culverts and the radius that their ends may move within. |
 | `culverts()` | Each culvert, in your order: where its ends moved, and the water that it takes. |
-| `streams(min_area)` | Each stretch between junctions: its cells, area and coverage, and the stretch it flows into. |
+| `streams(min_area)` | Each stretch between junctions: its cells, length, area and coverage, and the stretch it flows into. |
+| `streams_at_least(min_area, min_length)` | The same, without the shorter ones, unless a long one drains through them. |
 | `catchment_near(point, min_area, radius)` | Where the point moved, and that cell's boundary, area and coverage, and any pit that it's in. |
 | `catchment_at(cell)` | The same for exactly that cell, with no snapping. |
 | `flow_path(cell)` | The cells that water passes on its way off the map. |
@@ -69,6 +70,29 @@ the caller lists its culverts and draws them in orange.
 
     cargo run --manifest-path hosts/rust/Cargo.toml -- valley 100 140 dist/map.bmp
     cargo test --manifest-path hosts/rust/Cargo.toml
+
+## Short streams
+A stream's `length` is the sum of the straight lines from the middle of each of its cells to the middle of the
+next. That includes the step to its junction and any step through a culvert, and a stream of one cell has a length
+of 0. To keep scraps of stream off a map, give a least length:
+
+```rust
+let streams = terrain.streams_at_least(stream_area, 50.0)?;
+```
+
+- **What's left out.** Each stream that's shorter, unless a long one drains through it. One of just that length
+  stays, and if they're all shorter, the list is empty. A least length that isn't zero or more is refused.
+- **Some short streams stay.** Between two junctions that are close together, or below the last one, a river is a
+  short stream too. Leaving that out would break the river, so it stays, and the streams still join up.
+- **Nothing is joined or cut afresh.** The streams keep their cells, area, coverage and order, and `flows_into`
+  counts in the list that you're given. So a creek is still two streams where a scrap used to join it, and each is
+  measured by itself. If the stretches at its head are all short, they go, however long they are together.
+- **It's only for drawing.** Snaps, catchments and culverts don't change, so a point may snap to a stream that you
+  left out.
+
+The small caller uses 50 m, which is five of its cells. That clears the stubs of a cell or two, where raising
+`min_area` would shorten every creek and leave new stubs. Of the valley's 240 streams, 66 are shorter. It leaves out
+29 of those, and the other 37 carry the water of longer ones.
 
 ## Culverts
 A survey shows a road bank as a dam. To let water through it, give each culvert's two ends, in either order:
@@ -121,7 +145,7 @@ for culvert in terrain.culverts()? {
   the map starts with no area, so it only shows once it has gathered that much.
 - **Snapping.** A point goes to the nearest stream cell, and to the smaller stream in a tie. Use the
   `min_area` that you drew the streams with, since a creek that drains less isn't a stream. If there's none
-  within the radius, the call fails. A snap sees only the streams that are drawn. The grid can't tell how
+  within the radius, the call fails. A snap sees all of `streams(min_area)`, however short. The grid can't tell how
   large a river is where it enters the map, so a point on it may move to a creek. Use a wider survey, or ask
   at the exact cell with `catchment_at`.
 - **Gaps.** Missing data that reaches the edge, such as the sea, is off the map. A gap that land encloses
@@ -143,7 +167,8 @@ for culvert in terrain.culverts()? {
 On one core, a grid of 2,000 by 2,000 takes a second or two, and 5,000 by 5,000 takes 10 to 20 seconds and
 about 30 bytes a cell. Pure noise of that size takes about 40 seconds. A catchment that covers the whole of
 the larger grid takes about a second. A thousand culverts with a radius of two cells add up to a tenth to the
-time, and their list takes under half a second, and 4 more bytes a cell while it's made.
+time, and their list takes under half a second, and 4 more bytes a cell while it's made. The larger grid's
+streams take about half a second, or 4 seconds if every cell is a stream, with or without a least length.
 
 ## What's proved, and what's tested
 Proved, for every grid, and however its culverts lie:
@@ -157,9 +182,13 @@ Proved, for every grid, and however its culverts lie:
   once, and `gap_area` is that of the gaps among them. The boundary's rings are closed, and pass once
   along each side between one of those cells and any other, and nowhere else. Which piece a ring belongs
   to, which is its `outline`, the order of the pieces, and that a ring lists only its turns, are only tested.
-- **Streams.** They hold every cell that drains `min_area`, and no other. Each follows the flow, ends on
-  the first cell of the one that it flows into or else at the border, and has the area that drains to it.
+- **Streams.** Those of `streams` hold every cell that drains `min_area`, and no other. Each follows the flow, ends
+  on the first cell of the one that it flows into or else at the border, and has the area that drains to it.
   That they're cut just at junctions, with no cell in two of them but a junction, is only tested.
+- **A least length.** `streams_at_least` gives streams of `streams`, in the same order and with the same cells,
+  length, area and coverage, and they still join up. None whose `length` is enough is left out, and a shorter
+  one is only given if another in the list flows into it. The call is refused exactly if the area or the length
+  isn't zero or more. Measuring a stream's `length` is only tested.
 - **Snapping.** `catchment_near` moves a point to the nearest stream cell on the map, and in a tie to the
   one that drains least. That cell is within the radius, the distance is the one reported, and the
   catchment is that cell's. A sound question is refused only if no stream is within the radius.
@@ -178,7 +207,7 @@ Proved, for every grid, and however its culverts lie:
   higher end always drains through the pipe, are only tested.
 
 Areas and distances there are floats, so they're right up to rounding. NOTES.md says how much of it
-`min_area` and `radius` allow for.
+`min_area`, `min_length` and `radius` allow for.
 
 Tested, on drawn and generated land, with and without culverts:
 - Water takes the steepest way down a slope, even in a filled pit, and a shortest way across a dead flat.
@@ -189,6 +218,8 @@ Tested, on drawn and generated land, with and without culverts:
   it marked a few more cells on about one grid in 4,000, in pits with equal heights.)
 - Filled heights, areas, boundaries, streams, snaps, pits, the moves of culverts' ends and their list agree
   with plain versions, such as following a drop from each cell.
+- Lengths agree with measuring each step, and rounding doesn't build up over 200,000 steps. The short streams
+  that stay are just those on a long one's flow path.
 - Streams and snaps are the same at decimal cell sizes from 0.000001 to 999.
 - A refusal gives the right reason, and the calls work from Rust, on several threads and on 4 million
   cells. No proof covers the crate's Rust side, or the demo.
