@@ -168,7 +168,7 @@ On one core, a grid of 2,000 by 2,000 takes a second or two, and 5,000 by 5,000 
 about 30 bytes a cell. Pure noise of that size takes about 40 seconds. A catchment that covers the whole of
 the larger grid takes about a second. A thousand culverts with a radius of two cells add up to a tenth to the
 time, and their list takes under half a second, and 4 more bytes a cell while it's made. The larger grid's
-streams take about half a second, or 4 seconds if every cell is a stream, with or without a least length.
+streams take about half a second, or 4 to 10 seconds if every cell is a stream, with or without a least length.
 
 ## What's proved, and what's tested
 Proved, for every grid, and however its culverts lie:
