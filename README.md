@@ -175,36 +175,38 @@ Proved, for every grid, and however its culverts lie:
 - **The grid.** `Terrain::new` refuses it exactly if it's empty, too large or the wrong length, or has a bad
   cell size or an infinite elevation, and `with_culverts` refuses those too. Each cell has the elevation that
   you gave it. Missing data is a gap if land encloses it, and otherwise is off the map.
-- **Water.** The flood comes to an end, and water from every cell on the map leaves the map. It never
-  climbs on the filled ground, and each pit is filled exactly to where it spills. `flow_path` always
-  finishes, and only refuses a cell that's not on the map. Which way down water takes is only tested.
+- **Water.** Filling the pits always finishes, and each pit is filled exactly to where it spills. Water from every
+  cell leaves the map, and never climbs on the filled ground. `flow_path` always finishes, and only refuses a cell
+  that's not on the map. Which way down water takes is only tested, and all the rules below take that way as given.
 - **Catchments.** The area is that of just the cells whose `flow_path` passes the outlet, each counted
   once, and `gap_area` is that of the gaps among them. The boundary's rings are closed, and pass once
   along each side between one of those cells and any other, and nowhere else. Which piece a ring belongs
   to, which is its `outline`, the order of the pieces, and that a ring lists only its turns, are only tested.
-- **Streams.** Those of `streams` hold every cell that drains `min_area`, and no other. Each follows the flow, ends
-  on the first cell of the one that it flows into or else at the border, and has the area that drains to it.
-  That they're cut just at junctions, with no cell in two of them but a junction, is only tested.
-- **A least length.** `streams_at_least` gives streams of `streams`, in the same order and with the same cells,
-  length, area and coverage, and they still join up. None whose `length` is enough is left out, and a shorter
-  one is only given if another in the list flows into it. The call is refused exactly if the area or the length
-  isn't zero or more. Measuring a stream's `length` is only tested.
+- **Streams.** `streams` covers every cell that drains at least `min_area`, and no other. Each stream follows the
+  flow, and has the area that drains to it. It ends on the first cell of the one that it flows into, or else at
+  the border. That streams are cut just at junctions, and share no other cell, is only tested.
+- **A least length.** `streams_at_least` only leaves streams out. The rest keep their order, cells, length, area
+  and coverage, and still join up. None whose `length` is enough is left out, and a shorter one is only given if
+  another in the list flows into it. The call is refused exactly if the area or the length isn't zero or more.
+  Measuring a stream's `length` is only tested.
 - **Snapping.** `catchment_near` moves a point to the nearest stream cell on the map, and in a tie to the
   one that drains least. That cell is within the radius, the distance is the one reported, and the
-  catchment is that cell's. A sound question is refused only if no stream is within the radius.
+  catchment is that cell's. If the point is in the grid, and the area and radius are zero or more, the call is
+  refused only if no stream is within the radius.
 - **The mark.** A catchment or a stream is never called complete if water comes to it from a cell that
   touches the edge or a gap, and `reaches_edge` and `reaches_gap` are set exactly if that's so. A stream has
   the same mark as the catchment of its last cell above the junction. `may_take_overflow` is only tested,
-  and so is the promise that no wider survey adds its land to a complete catchment.
+  and so is the promise that no wider survey adds its land to a complete catchment. That promise can fail if the
+  radius of a culvert's end takes in unsurveyed ground, since a wider survey may move the end (see REVIEWS.md).
 - **Pits.** A pit is reported exactly if the point is under water, with that point's depth. Its spill is the
   first dry, surveyed cell that the point's water comes to, and its area and coverage are those of that cell's
   catchment, which includes all of the point's.
 - **Culverts.** The list has your culverts in your order, each with two ends that no other shares. One is dry
   exactly if neither end drains straight to the other. Otherwise its inlet is the end that does, with the area
   and coverage of that cell's catchment. Its direct area is that of just the cells whose water enters it before
-  any other culvert, and its next is the first that the water enters after it. Its area is its direct area plus
-  the areas of those that have it as their next. Where the ends move, which culverts are refused, and that the
-  higher end always drains through the pipe, are only tested.
+  any other culvert, and its `next` is the first that the water enters after it. Its area is its direct area plus
+  the areas of those that have it as their `next`. Where the ends move and how far, which culverts are refused,
+  and that the higher end always drains through the pipe, are only tested.
 
 Areas and distances there are floats, so they're right up to rounding. NOTES.md says how much of it
 `min_area`, `min_length` and `radius` allow for.
@@ -214,8 +216,9 @@ Tested, on drawn and generated land, with and without culverts:
   A road across a valley changes no flow further up it.
 - Surveying more land, with walls and chasms in it, adds none of that land to a complete catchment, whatever
   heights are equal. The catchment also keeps the same cells, unless heights are equal and a lake rises to
-  it, or a lake drowns a culvert. The overflow mark agrees with a slow, plain search. (In a far longer run,
-  it marked a few more cells on about one grid in 4,000, in pits with equal heights.)
+  it, or a lake drowns a culvert. Both are tested only with culverts whose ends don't move.
+- The overflow mark agrees with a slow, plain search. (In a far longer run, it marked a few more cells on about
+  one grid in 4,000, in pits with equal heights.)
 - Filled heights, areas, boundaries, streams, snaps, pits, the moves of culverts' ends and their list agree
   with plain versions, such as following a drop from each cell.
 - Lengths agree with measuring each step, and rounding doesn't build up over 200,000 steps. The short streams
@@ -224,6 +227,6 @@ Tested, on drawn and generated land, with and without culverts:
 - A refusal gives the right reason, and the calls work from Rust, on several threads and on 4 million
   cells. No proof covers the crate's Rust side, or the demo.
 
-Apart from the flood's ending and `flow_path`, the proofs are about calls that return. Elsewhere, indexes
+Only filling the pits and `flow_path` are proved to finish. The other proofs are about calls that return. Indexes
 and arithmetic are checked at run time where they aren't proved. A slip there would end the call with an
 error, and not your program.
