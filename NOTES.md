@@ -1,9 +1,7 @@
 # Notes
 
 ## Open questions
-- **Should a short stream be left out if a longer one drains through it?** It isn't. The ticket on least lengths
-  leaves out all the shorter streams, and joins nothing afresh. But the longer one would then stop in the middle
-  of the map, or be said to leave it with the wrong area, and that breaks rule 5. So a few short streams stay.
+None.
 
 ## Rules that must always hold
 1. Water from every cell finds a way off the map, even across a flat lake bed, and never climbs once the
