@@ -75,6 +75,22 @@ test "the ends move to the lowest ground within the radius" {
   expect report.intake?.area == 600.0
 }
 
+const banked_pond =
+  "000000000/099999000/096569000/095456000/099999000/099399000/000000000/000000000"
+
+test "an end doesn't jump over a bank to lower ground" {
+  report = drawn(banked_pond, [pipe(each((3, 3), (2, 2)), (6, 5))], 20.0).culverts()[0]
+  expect report.ends.a.to == at(3, 3) and report.ends.b.to == at(6, 5)
+  expect report.intake is some(water)
+    and (water.inlet, water.area) == (at(3, 3), 600.0)
+    and water.coverage == :complete
+}
+
+test "an end crosses level ground, but no rise and no missing data, unless it's given on that" {
+  (row, column) = each(("5553.999", 3), ("5563.999", 0), ("55.3.999", 0), (".563.999", 3))
+  expect drawn(row, [pipe((0, 0), (7, 0))], 30.0).culverts()[0].ends.a.to == at(column, 0)
+}
+
 test "an end moves off a cell with no data" {
   expect drawn(pond.replace("3", "."), [pipe((3, 3), (3, 5))], 10.0).culverts()[0].ends.b.to
     == at(3, 6)

@@ -70,6 +70,18 @@ fn culverts_lower_the_ponds_behind_a_road() {
 }
 
 #[test]
+fn a_skewed_culvert_keeps_an_end_on_each_side_of_the_road() {
+    let mut land = Land::valley(240).with_road(23);
+    let (a, b) = (cell(176, 22), cell(180, 24));
+    land.culverts = vec![Culvert { a, b }];
+    let report = land.terrain().unwrap().culverts().unwrap().remove(0);
+    assert_eq!(report.ends.a.to, cell(178, 22));
+    assert_eq!(report.ends.b.to, cell(180, 26));
+    let intake = report.intake.unwrap();
+    assert_eq!((intake.inlet, intake.area), (cell(178, 22), 146_300.0));
+}
+
+#[test]
 fn a_bad_culvert_is_refused_with_its_number() {
     let mut land = Land::plateau(8);
     let (a, b, c) = (cell(1, 1), cell(2, 5), cell(4, 4));
