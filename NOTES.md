@@ -19,6 +19,7 @@ None.
    point's.
 8. A culvert's area is exactly the land whose water passes through it: its direct area, plus the areas of the
    culverts that have it as their next.
+9. An end that I give on surveyed ground never climbs on its way to where it moves.
 
 They all hold however the culverts lie: uphill, crossing, drowned or in a ring.
 

@@ -109,9 +109,14 @@ for culvert in terrain.culverts()? {
 }
 ```
 
-- **The ends move.** Each goes to the lowest surveyed ground within the radius, among the cells that are
-  strictly nearer to it than to every other end that you gave. Ties go to the nearest, and then to the first,
-  row by row. A radius of 0 moves nothing.
+- **The ends move.** Each goes to the lowest ground that it can reach without climbing, by steps to any of a
+  cell's eight neighbors. Level steps are fine. Every step lands on a surveyed cell that's within the radius, and
+  strictly nearer to that end than to every other that you gave. Ties go to the nearest, and then to the first,
+  row by row. An end that's given on missing data takes the lowest of all such cells, whatever lies between. A
+  radius of 0 moves nothing.
+- **Give each end at the foot of the bank.** One that's given on top of the bank, or on missing data, can still
+  land on the wrong side of the road. The creek then misses the pipe, and nothing warns you, so look at where
+  such an end moved.
 - **Keep the radius small.** Too wide a radius moves an end along the bank, away from its creek, to whatever is
   lowest. Use about the error of your positions, and look at the `distance` that each end moved. The search
   also takes longer, by the square of the radius.

@@ -67,7 +67,8 @@ export fn Terrain.new(
 }
 
 // The same, with pipes that carry water between their two ends. Each end first moves to the lowest
-// surveyed ground within `radius` that's nearer to it than to any other end.
+// surveyed ground that it can reach without climbing, by cells that are within `radius` and nearer
+// to it than to any other end.
 export fn Terrain.with_culverts(
   columns: Size,
   rows: Size,

@@ -1,6 +1,6 @@
 // Checks the culverts that the caller gives, and moves each end onto low ground.
 
-import ./grid { Cell, Grid, squared_distance }
+import ./grid { Cell, Direction, Grid, squared_distance }
 import ./snap { Snap, radius_in_cells, reach_of }
 
 // A pipe that joins two cells. The ends can be in either order.
@@ -46,7 +46,7 @@ pub fn place(grid: Grid, culverts: [Culvert], radius: F64) -> List<Placement> fa
 
   by_row = ends.filter(end => grid.contains(end)).sorted_by(end => end.row)
 
-  var seen = Set<Cell>(), moves = List<Snap>()
+  var seen = Set<Cell>(), moves = List<Snap>(), is_open = List.filled(grid.size(), false)
   for at, end in ends {
     invariant moves.size == at and every k, move in moves { move.from == ends[k] }
 
@@ -55,8 +55,10 @@ pub fn place(grid: Grid, culverts: [Culvert], radius: F64) -> List<Placement> fa
     if not seen.add(end) { fail :repeated_end(culvert, end) }
 
     rivals = others_near(by_row, end, 2 * reach_of(grid, radius))
-    to = lowest_ground(grid, end, radius, rivals) else fail :no_surveyed_cell(culvert, end)
-    moves.push(Snap.within(grid, end, to, radius))
+    choices =
+      choices_of(grid, grid.index_of(end), territory_of(grid, end, radius, rivals), edit is_open)
+    to = choices.min_by(index => rank(grid, end, index)) else fail :no_surveyed_cell(culvert, end)
+    moves.push(Snap.within(grid, end, grid.cell_at(to), radius))
   }
 
   List.filled_by(culverts.size, at => Placement { a: moves[2 * at], b: moves[2 * at + 1] })
@@ -76,23 +78,54 @@ fn others_near(by_row: [Cell], end: Cell, reach: Int) -> List<Cell> {
   by_row[first..last].filter(other => other != end and (other.column - end.column).abs() <= reach)
 }
 
-// The lowest surveyed cell within the radius that's nearer to `end` than to each of its rivals.
-// Ties go to the nearest, and then to the first.
-fn lowest_ground(grid: Grid, end: Cell, radius: F64, rivals: [Cell]) -> Cell? {
+// The cells within the radius that are nearer to `end` than to each of its rivals.
+fn territory_of(grid: Grid, end: Cell, radius: F64, rivals: [Cell]) -> List<u32> {
   (most_cells, reach) = (radius_in_cells(grid, radius), reach_of(grid, radius))
-  var best: Cell? = none, best_key = (F32.infinity(), 0)
+  var territory = List<u32>()
   for row in max(end.row - reach, 0)..min(end.row + reach + 1, grid.rows) {
     for column in max(end.column - reach, 0)..min(end.column + reach + 1, grid.columns) {
       cell = Cell { column, row }
-      (index, square) = (grid.index_of(cell), squared_distance(end, cell))
-      if grid.kinds[index] != :surveyed or F64(square) > most_cells * most_cells { continue }
-
-      key = (grid.ground[index], square)
-      if key < best_key and rivals.all(rival => square < squared_distance(rival, cell)) {
-        (best, best_key) = (cell, key)
+      square = squared_distance(end, cell)
+      if F64(square) > most_cells * most_cells { continue }
+      if rivals.all(rival => square < squared_distance(rival, cell)) {
+        territory.push(u32(grid.index_of(cell)))
       }
     }
   }
 
-  best
+  territory
+}
+
+// The surveyed cells of its territory that an end can get to from `start` without climbing. One
+// that's given on missing data has no height to keep below, so it may take any of them.
+// `is_open` is scratch space, which is all false before and after.
+fn choices_of(grid: Grid, start: Int, territory: [u32], edit is_open: [Bool]) -> List<u32> {
+  if grid.kinds[start] != :surveyed {
+    return territory.filter(index => grid.kinds[index] == :surveyed)
+  }
+
+  for index in territory {
+    is_open[index] = grid.kinds[index] == :surveyed and index != start
+  }
+
+  var reached: List<u32> = [u32(start)], done = 0
+  while reached.get(done) is some(index) {
+    for way in Direction.all[..Int(Direction.pipe)] {
+      neighbor = grid.neighbor(index, way)
+      if is_open[neighbor] and grid.ground[neighbor] <= grid.ground[index] {
+        is_open[neighbor] = false
+        reached.push(u32(neighbor))
+      }
+    }
+
+    done += 1
+  }
+
+  for index in territory { is_open[index] = false }
+  reached
+}
+
+// An end takes the lowest of its choices. Ties go to the nearest, and then to the first.
+fn rank(grid: Grid, end: Cell, index: Int) -> (F32, Int, Int) {
+  (grid.ground[index], squared_distance(end, grid.cell_at(index)), index)
 }
