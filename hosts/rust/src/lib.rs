@@ -74,6 +74,14 @@ impl Land {
     }
 
     pub fn terrain(&self) -> Result<Terrain, stet::Error<TerrainWithCulvertsFailure>> {
+        self.terrain_within(CULVERT_RADIUS)
+    }
+
+    /// The same, with another radius for the ends of the culverts.
+    pub fn terrain_within(
+        &self,
+        radius: f64,
+    ) -> Result<Terrain, stet::Error<TerrainWithCulvertsFailure>> {
         Terrain::with_culverts(
             self.side,
             self.side,
@@ -81,7 +89,7 @@ impl Land {
             &self.elevations,
             None,
             &self.culverts,
-            CULVERT_RADIUS,
+            radius,
         )
     }
 }

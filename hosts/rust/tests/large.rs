@@ -1,7 +1,8 @@
 //! Puts grids of a realistic size through each call. Set SIDE to try another size.
 
 use mapper::{cell, Land, CELL_SIZE};
-use std::{env, time::Instant};
+use std::time::{Duration, Instant};
+use std::{env, sync::mpsc, thread};
 use stet_drainage::{Corner, Culvert};
 
 fn side() -> usize {
@@ -120,4 +121,29 @@ fn a_plateau_with_a_thousand_long_culverts() {
 #[test]
 fn the_canal_with_a_thousand_short_ones() {
     exercise("canal with culverts", with_culverts(canal(), 6));
+}
+
+/// Fails after ten seconds, without waiting for a build that could take minutes.
+fn expect_ready_in_seconds(name: &str, land: Land, radius: f64) {
+    let (start, (sender, receiver)) = (Instant::now(), mpsc::channel());
+    thread::spawn(move || sender.send(land.terrain_within(radius).map(drop).is_ok()));
+    let outcome = receiver.recv_timeout(Duration::from_secs(10));
+    assert_eq!(outcome, Ok(true), "{name}, with a radius of {radius}");
+    println!("{name}, radius {radius}: built in {:.1?}", start.elapsed());
+}
+
+fn level_ground() -> Land {
+    Land::from_fn(1000, |_, _| 5.0)
+}
+
+#[test]
+fn a_thousand_culverts_with_a_wide_radius() {
+    for radius in [2_000.0, f64::INFINITY] {
+        let mut valley = Land::valley(1000);
+        for height in valley.elevations.iter_mut().filter(|each| each.is_nan()) {
+            *height = 150.0;
+        }
+        expect_ready_in_seconds("valley", with_culverts(valley, 4), radius);
+        expect_ready_in_seconds("level ground", with_culverts(level_ground(), 4), radius);
+    }
 }
