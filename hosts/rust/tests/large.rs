@@ -2,8 +2,8 @@
 
 use mapper::{cell, Land, CELL_SIZE};
 use std::time::{Duration, Instant};
-use std::{env, sync::mpsc, thread};
-use stet_drainage::{Corner, Culvert};
+use std::{env, f64::consts::TAU, sync::mpsc, thread};
+use stet_drainage::{Cell, Corner, Culvert};
 
 fn side() -> usize {
     env::var("SIDE").map_or(2000, |side| side.parse().unwrap())
@@ -145,5 +145,40 @@ fn a_thousand_culverts_with_a_wide_radius() {
         }
         expect_ready_in_seconds("valley", with_culverts(valley, 4), radius);
         expect_ready_in_seconds("level ground", with_culverts(level_ground(), 4), radius);
+    }
+}
+
+/// The time mustn't hang on where the ends lie, on how many there are, or on whether they have data.
+#[test]
+fn any_layout_of_culverts_with_a_wide_radius() {
+    fn on_ring(i: i64) -> Cell {
+        let (down, across) = (i as f64 * TAU / 2000.0).sin_cos();
+        let [column, row] = [across, down].map(|part| (500.0 + 490.0 * part) as i64);
+        cell(column, row)
+    }
+    let layouts: [(&str, i64, fn(i64) -> Cell); 5] = [
+        ("along a road", 1000, |i| cell(i / 2, 498 + i % 2 * 4)),
+        ("along a diagonal", 250, |i| cell(2 * i, 2 * i)),
+        ("in a ring", 1000, on_ring),
+        ("in a corner", 1000, |i| cell(i % 45 * 3, i / 45 * 3)),
+        ("everywhere", 50_000, |i| cell(i % 333 * 3, i / 333 * 3)),
+    ];
+
+    for (name, count, end) in layouts {
+        for (radius, has_data) in [
+            (2_000.0, true),
+            (f64::INFINITY, true),
+            (f64::INFINITY, false),
+        ] {
+            let mut land = level_ground();
+            for i in 0..count {
+                let (a, b) = (end(2 * i), end(2 * i + 1));
+                if !has_data {
+                    land.elevations[(a.row * 1000 + a.column) as usize] = f32::NAN;
+                }
+                land.culverts.push(Culvert { a, b });
+            }
+            expect_ready_in_seconds(name, land, radius);
+        }
     }
 }
