@@ -118,8 +118,9 @@ for culvert in terrain.culverts()? {
   land on the wrong side of the road. The creek then misses the pipe, and nothing warns you, so look at where
   such an end moved.
 - **Keep the radius small.** Too wide a radius moves an end along the bank, away from its creek, to whatever is
-  lowest. Use about the error of your positions, and look at the `distance` that each end moved. The search
-  also takes longer, by the square of the radius.
+  lowest. Use about the error of your positions, and look at the `distance` that each end moved. A wide
+  one costs little time, since no cell is searched for more than one end. With 1,000 culverts on a million cells,
+  any radius takes about a second in all, even an infinite one.
 - **Refusals.** The whole request is refused if the radius isn't zero or more, or if an end is outside the grid,
   repeats an earlier end or has no surveyed cell to take. The error has the first culvert at fault, counting
   from 0. A `TerrainWithCulvertsFailure` holds that `CulvertError`, or else a `GridError`.

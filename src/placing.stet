@@ -1,7 +1,8 @@
 // Checks the culverts that the caller gives, and moves each end onto low ground.
 
 import ./grid { Cell, Direction, Grid, squared_distance }
-import ./snap { Snap, radius_in_cells, reach_of }
+import ./snap { Snap }
+import ./territories
 
 // A pipe that joins two cells. The ends can be in either order.
 pub data Culvert { a: Cell, b: Cell }
@@ -44,7 +45,8 @@ pub fn place(grid: Grid, culverts: [Culvert], radius: F64) -> List<Placement> fa
     culverts[at / 2].b
   })
 
-  by_row = ends.filter(end => grid.contains(end)).sorted_by(end => end.row)
+  shares =
+    territories.share_out(grid, Set.of(ends.filter(end => grid.contains(end))).keys(), radius)
 
   var seen = Set<Cell>(), moves = List<Snap>(), is_open = List.filled(grid.size(), false)
   for at, end in ends {
@@ -54,9 +56,7 @@ pub fn place(grid: Grid, culverts: [Culvert], radius: F64) -> List<Placement> fa
     if not grid.contains(end) { fail :outside_grid(culvert, end) }
     if not seen.add(end) { fail :repeated_end(culvert, end) }
 
-    rivals = others_near(by_row, end, 2 * reach_of(grid, radius))
-    choices =
-      choices_of(grid, grid.index_of(end), territory_of(grid, end, radius, rivals), edit is_open)
+    choices = choices_of(grid, grid.index_of(end), shares[end], edit is_open)
     to = choices.min_by(index => rank(grid, end, index)) else fail :no_surveyed_cell(culvert, end)
     moves.push(Snap.within(grid, end, grid.cell_at(to), radius))
   }
@@ -69,31 +69,6 @@ pub spec fn are_placed_from(placements: [Placement], culverts: [Culvert]) -> Boo
   placements.size == culverts.size and every at, ends in placements {
     ends.a.from == culverts[at].a and ends.b.from == culverts[at].b
   }
-}
-
-// The other ends that are at most `reach` columns and rows from this one.
-fn others_near(by_row: [Cell], end: Cell, reach: Int) -> List<Cell> {
-  first = by_row.partition_point(other => other.row < end.row - reach)
-  last = by_row.partition_point(other => other.row <= end.row + reach)
-  by_row[first..last].filter(other => other != end and (other.column - end.column).abs() <= reach)
-}
-
-// The cells within the radius that are nearer to `end` than to each of its rivals.
-fn territory_of(grid: Grid, end: Cell, radius: F64, rivals: [Cell]) -> List<u32> {
-  (most_cells, reach) = (radius_in_cells(grid, radius), reach_of(grid, radius))
-  var territory = List<u32>()
-  for row in max(end.row - reach, 0)..min(end.row + reach + 1, grid.rows) {
-    for column in max(end.column - reach, 0)..min(end.column + reach + 1, grid.columns) {
-      cell = Cell { column, row }
-      square = squared_distance(end, cell)
-      if F64(square) > most_cells * most_cells { continue }
-      if rivals.all(rival => square < squared_distance(rival, cell)) {
-        territory.push(u32(grid.index_of(cell)))
-      }
-    }
-  }
-
-  territory
 }
 
 // The surveyed cells of its territory that an end can get to from `start` without climbing. One

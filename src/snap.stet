@@ -71,7 +71,7 @@ pub fn radius_in_cells(grid: Grid, radius: F64) -> F64 {
 }
 
 // How many columns and rows to search. That need not go past the grid, however large the radius is.
-pub fn reach_of(grid: Grid, radius: F64) -> Int {
+fn reach_of(grid: Grid, radius: F64) -> Int {
   radius_in_cells(grid, radius).ceil().to_int_clamped(0, grid.columns + grid.rows)
 }
 
