@@ -3,7 +3,7 @@
 import sim
 import /drainage { Terrain }
 import /src/culverts { Intake }
-import /src/doubts { Doubts }
+import /src/doubts { Coverage, Doubts }
 import /src/grid { Cell }
 import /src/outline { Corner, Piece }
 import /src/pit { Pit }
@@ -157,6 +157,25 @@ test "a lake could back up through a culvert that's dry" {
   expect terrain.culverts()[0].intake is none
   expect terrain.catchment_at(at(8, 2)).coverage
     == :possibly_incomplete(Doubts { may_take_overflow: true })
+}
+
+const overflow = Coverage.possibly_incomplete(Doubts { may_take_overflow: true })
+
+test "a culvert may take overflow if a wider survey could move one of its ends" {
+  rows = "7766/2344/0770/2319"
+  wider = drawn("6529/{rows}", [pipe((2, 1), (3, 4))], 10.0).culverts()[0].intake
+  expect wider?.area == 600.0 and wider?.inlet.row == 0
+
+  intake = drawn(rows, [pipe((2, 0), (3, 3))], 10.0).culverts()[0].intake
+  expect intake?.area == 100.0 and intake?.coverage == overflow
+}
+
+test "so may land that isn't below the pipe" {
+  rows = "96957/94029/88269/80798/40209"
+  expect drawn("14078/{rows}", [pipe((2, 1), (1, 3))], 10.0).catchment_at(at(2, 3)).area == 1300.0
+
+  catchment = drawn(rows, [pipe((2, 0), (1, 2))], 10.0).catchment_at(at(2, 2))
+  expect catchment.area == 100.0 and catchment.coverage == overflow
 }
 
 test "culverts in a ring send no water round it" {

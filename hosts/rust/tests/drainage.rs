@@ -82,6 +82,20 @@ fn a_skewed_culvert_keeps_an_end_on_each_side_of_the_road() {
 }
 
 #[test]
+fn a_culvert_near_the_edge_of_a_cut_valley_may_take_overflow() {
+    let land = Land::valley(240).with_road(59);
+    let [whole, cut] = [0, 56].map(|top| {
+        let (a, b) = (cell(126, 57 - top as i64), cell(126, 61 - top as i64));
+        let (elevations, pipes) = (&land.elevations[240 * top..], [Culvert { a, b }]);
+        let terrain = Terrain::with_culverts(240, 240 - top, 10.0, elevations, None, &pipes, 30.0);
+        let report = terrain.unwrap().culverts().unwrap().remove(0);
+        report.intake.unwrap()
+    });
+    assert_eq!((whole.area, cut.area), (426_400.0, 2_400.0));
+    assert!(matches!(cut.coverage, Coverage::PossiblyIncomplete(why) if why.may_take_overflow));
+}
+
+#[test]
 fn a_bad_culvert_is_refused_with_its_number() {
     let mut land = Land::plateau(8);
     let (a, b, c) = (cell(1, 1), cell(2, 5), cell(4, 4));
