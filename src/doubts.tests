@@ -89,7 +89,7 @@ test "a lake could drown a pipe, and send water by a steeper way" {
   expect find(grid, Flow.new(grid))[valley] == Doubts { may_take_overflow: true }
 
   // Here a lake's only way out is in the west, and its water climbs to the 7 by that valley.
-  wider = dammed(survey, Cell { column: -1, row: 2 }).grid()
+  wider = surveys.dammed(survey, Cell { column: -1, row: 2 }).grid()
   expect fed_from_beyond(grid, wider)[same_place(grid, wider, valley)]
 }
 
@@ -316,43 +316,6 @@ test "on hills in whole meters, ties mark at most half of what would be complete
   expect without_ties > 500 and 2 * with_ties >= without_ties
 }
 
-// Adds `margin` cells of land all round, and surveys the gaps. The new elevations are drawn from
-// the old ones, and some are walls and chasms.
-fn extended(survey: Survey, margin: Int, seed: Int) -> Survey {
-  var rng = random.new(seed), elevations = List<F32>()
-  known = survey.elevations.filter(elevation => not elevation.is_nan())
-  wall_share = rng.float().sqrt()
-  for row in -margin..survey.rows + margin {
-    for column in -margin..survey.columns + margin {
-      is_inside = 0 <= row < survey.rows and 0 <= column < survey.columns
-      given = if is_inside { survey.elevations[row * survey.columns + column] } else { F32.nan() }
-      if not given.is_nan() {
-        elevations.push(given)
-      } else if rng.chance(wall_share) {
-        elevations.push(1000.0)
-      } else {
-        elevations.push(if rng.chance(0.5) { -1000.0 } else { rng.choice(known) else 0.0 })
-      }
-    }
-  }
-
-  Survey {
-    columns: survey.columns + 2 * margin,
-    rows: survey.rows + 2 * margin,
-    elevations,
-    pipes: shifted(survey.pipes, margin),
-  }
-}
-
-fn shifted(pipes: [(Cell, Cell)], margin: Int) -> List<(Cell, Cell)> {
-  pipes.map(
-    ((a, b)) => (
-      Cell { column: a.column + margin, row: a.row + margin },
-      Cell { column: b.column + margin, row: b.row + margin },
-    )
-  )
-}
-
 // For each index, the cells whose water passes through it. They're counted from `margin` cells in,
 // so that the same land has the same names in a wider survey.
 fn plain_catchments(grid: Grid, flow: Flow, margin: Int) -> List<List<Cell>> {
@@ -382,7 +345,7 @@ fn expect_complete_catchments_hold(landscape: Landscape, seed: Int) {
   has_equal_heights = Set.of(known.map(elevation => elevation.bits())).size < known.size
 
   for attempt in 0..4 {
-    wider = extended(survey, 2, seed +% attempt).grid()
+    wider = surveys.extended(survey, 2, seed +% attempt).grid()
     wider_flow = Flow.new(wider)
     drowns_a_pipe = flow.order.any(index => {
       flow.directions[index] == :pipe
@@ -423,27 +386,6 @@ test "a lake that rises exactly to a terrace leaves the catchments above it alon
   expect_complete_catchments_hold(:terraces, 17179869183)
 }
 
-// Adds a wall all round, and fills the missing data up to it. The whole survey is then one lake,
-// whose only way out is the cell at `notch`.
-fn dammed(survey: Survey, notch: Cell) -> Survey {
-  var elevations = List<F32>()
-  for row in -1..=survey.rows {
-    for column in -1..=survey.columns {
-      is_inside = 0 <= row < survey.rows and 0 <= column < survey.columns
-      given = if is_inside { survey.elevations[row * survey.columns + column] } else { F32.nan() }
-      added: F32 = if notch == Cell { column, row } { -1000.0 } else { 1000.0 }
-      elevations.push(if given.is_nan() { added } else { given })
-    }
-  }
-
-  Survey {
-    columns: survey.columns + 2,
-    rows: survey.rows + 2,
-    elevations,
-    pipes: shifted(survey.pipes, 1),
-  }
-}
-
 // For each index of `wider`, whether water comes to it from land that `grid` has no elevation for.
 fn fed_from_beyond(grid: Grid, wider: Grid) -> List<Bool> {
   var is_fed = List.filled(wider.size(), true)
@@ -459,25 +401,13 @@ fn fed_from_beyond(grid: Grid, wider: Grid) -> List<Bool> {
   is_fed
 }
 
-// This knows nothing of how the doubts are found, and excuses no point. A notch is beside three
-// cells, so each cell on the edge gets a turn as the lake's way out.
+// This knows nothing of how the doubts are found, and excuses no point.
 fn expect_no_land_from_beyond(survey: Survey, seed: Int) {
-  var wider_surveys = List.filled_by(4, attempt => extended(survey, 2, seed +% attempt))
-  for column in 0..=survey.columns by 3 {
-    for row in [-1, Int(survey.rows)] { wider_surveys.push(dammed(survey, Cell { column, row })) }
-  }
-
-  for row in 0..=survey.rows by 3 {
-    for column in [-1, Int(survey.columns)] {
-      wider_surveys.push(dammed(survey, Cell { column, row }))
-    }
-  }
-
   grid = survey.grid()
   flow = Flow.new(grid)
   doubts = find(grid, flow)
   complete = flow.order.filter(index => doubts[index].coverage() == :complete)
-  for wider in wider_surveys.map(each => each.grid()) {
+  for wider in surveys.widened(survey, seed).map(each => each.grid()) {
     is_fed = fed_from_beyond(grid, wider)
     missed = complete.filter(index => is_fed[same_place(grid, wider, index)])
     expect missed.map(index => grid.cell_at(index)) == []

@@ -100,3 +100,78 @@ pub fn Survey.grid(self) -> Grid {
   for (a, b) in @pipes { grid.lay_pipe(grid.index_of(a), grid.index_of(b)) }
   grid
 }
+
+// Adds `margin` cells of land all round, and surveys the gaps. The new elevations are drawn from
+// the old ones, and some are walls and chasms.
+pub fn extended(survey: Survey, margin: Int, seed: Int) -> Survey {
+  var rng = random.new(seed), elevations = List<F32>()
+  known = survey.elevations.filter(elevation => not elevation.is_nan())
+  wall_share = rng.float().sqrt()
+  for row in -margin..survey.rows + margin {
+    for column in -margin..survey.columns + margin {
+      is_inside = 0 <= row < survey.rows and 0 <= column < survey.columns
+      given = if is_inside { survey.elevations[row * survey.columns + column] } else { F32.nan() }
+      if not given.is_nan() {
+        elevations.push(given)
+      } else if rng.chance(wall_share) {
+        elevations.push(1000.0)
+      } else {
+        elevations.push(if rng.chance(0.5) { -1000.0 } else { rng.choice(known) else 0.0 })
+      }
+    }
+  }
+
+  Survey {
+    columns: survey.columns + 2 * margin,
+    rows: survey.rows + 2 * margin,
+    elevations,
+    pipes: shifted(survey.pipes, margin),
+  }
+}
+
+fn shifted(pipes: [(Cell, Cell)], margin: Int) -> List<(Cell, Cell)> {
+  pipes.map(
+    ((a, b)) => (
+      Cell { column: a.column + margin, row: a.row + margin },
+      Cell { column: b.column + margin, row: b.row + margin },
+    )
+  )
+}
+
+// Adds a wall all round, and fills the missing data up to it. The whole survey is then one lake,
+// whose only way out is the cell at `notch`.
+pub fn dammed(survey: Survey, notch: Cell) -> Survey {
+  var elevations = List<F32>()
+  for row in -1..=survey.rows {
+    for column in -1..=survey.columns {
+      is_inside = 0 <= row < survey.rows and 0 <= column < survey.columns
+      given = if is_inside { survey.elevations[row * survey.columns + column] } else { F32.nan() }
+      added: F32 = if notch == Cell { column, row } { -1000.0 } else { 1000.0 }
+      elevations.push(if given.is_nan() { added } else { given })
+    }
+  }
+
+  Survey {
+    columns: survey.columns + 2,
+    rows: survey.rows + 2,
+    elevations,
+    pipes: shifted(survey.pipes, 1),
+  }
+}
+
+// Several wider surveys of the same land. A notch is beside three cells, so each cell on the edge
+// gets a turn as a lake's way out.
+pub fn widened(survey: Survey, seed: Int) -> List<Survey> {
+  var wider_surveys = List.filled_by(4, attempt => extended(survey, 2, seed +% attempt))
+  for column in 0..=survey.columns by 3 {
+    for row in [-1, Int(survey.rows)] { wider_surveys.push(dammed(survey, Cell { column, row })) }
+  }
+
+  for row in 0..=survey.rows by 3 {
+    for column in [-1, Int(survey.columns)] {
+      wider_surveys.push(dammed(survey, Cell { column, row }))
+    }
+  }
+
+  wider_surveys
+}
