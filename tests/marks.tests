@@ -1,0 +1,114 @@
+// The mark for overflow, where a wider survey could move the ends of the culverts. These tests know
+// nothing of how it's found.
+
+import random
+import /drainage { Terrain }
+import /src/doubts { Coverage, Doubts }
+import /src/grid { Cell, squared_distance }
+import /src/placing { Culvert }
+import /src/surveys { Landscape, Survey }
+
+fn terrain_of(survey: Survey, radius: F64) -> Terrain {
+  culverts = survey.pipes.map(((a, b)) => Culvert { a, b })
+  Terrain.with_culverts(
+    survey.columns,
+    survey.rows,
+    10.0,
+    survey.elevations,
+    none,
+    culverts,
+    radius,
+  )
+}
+
+fn cells_of(survey: Survey) -> List<Cell> {
+  List.filled_by(survey.elevations.size, i => Cell {
+    column: i % survey.columns,
+    row: i / survey.columns,
+  })
+}
+
+fn moved(cell: Cell, by: Int) -> Cell { Cell { column: cell.column + by, row: cell.row + by } }
+
+fn is_surveyed(survey: Survey, cell: Cell) -> Bool {
+  0 <= cell.column < survey.columns
+    and 0 <= cell.row < survey.rows
+    and not survey.elevations[cell.row * survey.columns + cell.column].is_nan()
+}
+
+fn may_take_overflow(coverage: Coverage) -> Bool {
+  coverage is :possibly_incomplete(Doubts { may_take_overflow: true, .. })
+}
+
+fn expect_marks_hold(survey: Survey, radius: F64, seed: Int) {
+  terrain = terrain_of(survey, radius) catch :no_surveyed_cell(_, _) { return }
+  complete = cells_of(survey).filter(cell => {
+    is_surveyed(survey, cell) and terrain.catchment_at(cell).coverage == :complete
+  })
+
+  for wider in surveys.widened(survey, seed) {
+    (later, margin) = (terrain_of(wider, radius), (wider.columns - survey.columns) / 2)
+    var fed = Set<Cell>()
+    for start in cells_of(wider).filter(cell => not is_surveyed(survey, moved(cell, -margin))) {
+      fed.extend(later.flow_path(start))
+    }
+
+    expect complete.filter(cell => fed.has(moved(cell, margin))) == []
+
+    reports = later.culverts()
+    for at, report in terrain.culverts() {
+      (then, now) = (reports[at].ends, report.ends)
+      stays = then.a.to == moved(now.a.to, margin) and then.b.to == moved(now.b.to, margin)
+      if report.intake is some(water) { expect stays or may_take_overflow(water.coverage) }
+    }
+  }
+}
+
+// One culvert is likelier than many to leave something complete. Some ends lose their data.
+fn with_culverts(survey: Survey, seed: Int) -> Survey {
+  var rng = random.new(seed), piped = survey.piped(seed)
+  if rng.chance(0.5) { piped.pipes.truncate(1) }
+  for (end, _) in piped.pipes {
+    if rng.chance(0.2) {
+      piped.elevations[end.row * piped.columns + end.column] = F32.nan()
+    }
+  }
+
+  piped
+}
+
+const radii = [10.0, 15.0, 20.0, 30.0, F64.infinity()]
+
+test "a complete catchment takes in no land from beyond the data, wherever the ends then move" (
+  landscape: Landscape,
+  seed: Int,
+) {
+  var rng = random.new(seed)
+  for radius in radii {
+    own = rng.below(1 << 40)
+    for survey in [surveys.generated(landscape, own, 10), surveys.walled(own)] {
+      expect_marks_hold(with_culverts(survey, own), radius, own)
+    }
+  }
+}
+
+test "culverts with surveyed ground all round their ends mark no more than ones that can't move" (
+  landscape: Landscape,
+  seed: Int,
+) {
+  var survey = surveys.generated(landscape, seed, 16).piped(seed)
+  reach = each(1, 2)
+  around = List
+    .filled_by(25, i => Cell { column: i % 5 - 2, row: i / 5 - 2 })
+    .filter(step => squared_distance(step, Cell { column: 0, row: 0 }) <= reach * reach)
+  survey.pipes = survey.pipes.filter(((a, b)) => [a, b].all(end => around.all(step => {
+    is_surveyed(survey, Cell { column: end.column + step.column, row: end.row + step.row })
+  })))
+
+  terrain = terrain_of(survey, 10.0 * F64(reach))
+  pipes = terrain.culverts().map(report => (report.ends.a.to, report.ends.b.to))
+  fixed = terrain_of(Survey { ..survey, pipes }, 0.0)
+  for cell in cells_of(survey).filter(cell => is_surveyed(survey, cell)) {
+    expect terrain.catchment_at(cell).coverage == fixed.catchment_at(cell).coverage
+  }
+}
