@@ -9,8 +9,8 @@ None.
 2. A catchment is exactly the land that drains to its point: no cell is left out or counted twice,
    and its boundary and its area agree.
 3. A catchment that may continue beyond the data is always marked as possibly incomplete. One that's called
-   complete takes in no land from beyond the data, whatever a wider survey shows, and whether or not heights
-   are equal.
+   complete takes in no land from beyond the data, whatever a wider survey shows, with the same culverts and
+   any radius, and whether or not heights are equal.
 4. A point beside a creek snaps to that creek, however large a river is nearby, and I'm told where
    it moved.
 5. The streams join up: each one runs into another or off the map.
@@ -33,6 +33,9 @@ They all hold however the culverts lie: uphill, crossing, drowned or in a ring.
 - If a culvert's ends are side by side, water that steps from one to the other has passed through it.
 - Where water that's in doubt drops through a pipe, any steeper way down from that end is marked too, since a
   lake that drowned both ends would send the water there.
+- If a wider survey could move either end of a culvert, even a dry one, both ends may take overflow. So may each
+  cell that the end could take instead: those within the radius and nearest to it that would beat its own, or all of
+  those if it's given on missing data. The ways out of the pipe's basin are marked as if it were blocked.
 - A request is checked in this order: the grid, the radius, and then each culvert's ends in turn. Culverts are
   numbered from 0. An end that's outside the grid or a repeat never puts an earlier one at fault.
 - A cell on the border of the map drains off it only if it has no lower neighbor, once the pits are filled.

@@ -121,6 +121,10 @@ for culvert in terrain.culverts()? {
   lowest. Use about the error of your positions, and look at the `distance` that each end moved. A wide
   one costs little time, since no cell is searched for more than one end. With 1,000 culverts on a million cells,
   any radius takes about a second in all, even an infinite one.
+- **Near unsurveyed ground.** If an end is given on missing data, or its steps could lead onto a gap or beyond the
+  edge, a wider survey might move it. Its culvert is then marked `may_take_overflow`, unless it's dry. So is all
+  the land that could gain by that, such as where the pond would spill without the pipe. Some of those marks are
+  false alarms. A culvert adds none if all the ground within the radius of both its ends is surveyed.
 - **Refusals.** The whole request is refused if the radius isn't zero or more, or if an end is outside the grid,
   repeats an earlier end or has no surveyed cell to take. The error has the first culvert at fault, counting
   from 0. A `TerrainWithCulvertsFailure` holds that `CulvertError`, or else a `GridError`.
@@ -158,8 +162,9 @@ for culvert in terrain.culverts()? {
   is filled like a pit, so a river keeps its catchment across it. Its cells count toward `area`, and
   `gap_area` says how much of that they are.
 - **Possibly incomplete.** A catchment is marked if it `reaches_edge` or `reaches_gap`. It's also marked
-  `may_take_overflow` if a flat or a hollow that runs beyond the data could spill into it. That's taken widely:
-  a valley that leaves the map can't be told from half of a lake basin, so some marks are false alarms.
+  `may_take_overflow` if a flat or a hollow that runs beyond the data could spill into it, or if a wider survey
+  could move a culvert and bring it water. That's taken widely: a valley that leaves the map can't be told from
+  half of a lake basin, so some marks are false alarms.
 - **Equal heights.** A lake held back beyond the data can settle a tie another way. So where water that's in
   doubt meets a flat, a pit with equal heights or two equally steep ways down, all that it could take is
   marked `may_take_overflow`. In whole meters, that marks 18% of the catchments that would otherwise be
@@ -202,8 +207,7 @@ Proved, for every grid, and however its culverts lie:
 - **The mark.** A catchment or a stream is never called complete if water comes to it from a cell that
   touches the edge or a gap, and `reaches_edge` and `reaches_gap` are set exactly if that's so. A stream has
   the same mark as the catchment of its last cell above the junction. `may_take_overflow` is only tested,
-  and so is the promise that no wider survey adds its land to a complete catchment. That promise can fail if the
-  radius of a culvert's end takes in unsurveyed ground, since a wider survey may move the end (see REVIEWS.md).
+  and so is the promise that no wider survey adds its land to a complete catchment.
 - **Pits.** A pit is reported exactly if the point is under water, with that point's depth. Its spill is the
   first dry, surveyed cell that the point's water comes to, and its area and coverage are those of that cell's
   catchment, which includes all of the point's.
@@ -221,10 +225,10 @@ Tested, on drawn and generated land, with and without culverts:
 - Water takes the steepest way down a slope, even in a filled pit, and a shortest way across a dead flat.
   A road across a valley changes no flow further up it.
 - Surveying more land, with walls and chasms in it, adds none of that land to a complete catchment, whatever
-  heights are equal. The catchment also keeps the same cells, unless heights are equal and a lake rises to
-  it, or a lake drowns a culvert. Both are tested only with culverts whose ends don't move.
-- The overflow mark agrees with a slow, plain search. (In a far longer run, it marked a few more cells on about
-  one grid in 4,000, in pits with equal heights.)
+  heights are equal and wherever the culverts' ends then move. If no end can move, the catchment also keeps the
+  same cells, unless heights are equal and a lake rises to it, or a lake drowns a culvert.
+- If no end can move, the overflow mark agrees with a slow, plain search. (In a far longer run, it marked a few
+  more cells on about one grid in 4,000, in pits with equal heights.)
 - Filled heights, areas, boundaries, streams, snaps, pits, the moves of culverts' ends and their list agree
   with plain versions, such as following a drop from each cell.
 - Lengths agree with measuring each step, and rounding doesn't build up over 200,000 steps. The short streams

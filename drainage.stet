@@ -8,7 +8,7 @@ import ./src/doubts { Coverage, Doubts, are_thorough, touches_unknown }
 import ./src/flood { Flow, are_counted }
 import ./src/grid { Cell, Grid, GridError, given_at, index_at, is_acceptable, is_land, is_missing }
 import ./src/pit { Pit, is_under_water }
-import ./src/placing { Culvert, CulvertError, Placement, are_placed_from }
+import ./src/placing { Culvert, CulvertError, Leeway, Placement, are_placed_from }
 import ./src/snap { Snap, has_stream_within }
 import ./src/streams { Stream, are_joined, drains_enough, is_drawn }
 import ./src/thinning { is_thinned }
@@ -63,7 +63,7 @@ export fn Terrain.new(
     result.grid.shows(elevations, no_data) and result.grid.has_true_gaps()
   }
 
-  Terrain.of(Grid.new(columns, rows, cell_size, elevations, no_data), [])
+  Terrain.of(Grid.new(columns, rows, cell_size, elevations, no_data), [], Leeway {})
 }
 
 // The same, with pipes that carry water between their two ends. Each end first moves to the lowest
@@ -90,22 +90,28 @@ export fn Terrain.with_culverts(
   claim if succeeds { are_placed_from(result.placements, culverts) }
 
   var grid = Grid.new(columns, rows, cell_size, elevations, no_data)
-  placements = placing.place(grid, culverts, radius)
+  (placements, leeway) = placing.place(grid, culverts, radius)
   for at, ends in placements {
     invariant are_laid(placements[..at], grid)
 
     grid.lay_pipe(grid.index_of(ends.a.to), grid.index_of(ends.b.to))
   }
 
-  Terrain.of(grid, placements)
+  Terrain.of(grid, placements, leeway)
 }
 
-fn Terrain.of(take grid: Grid, take placements: List<Placement>) -> Terrain {
+fn Terrain.of(take grid: Grid, take placements: List<Placement>, leeway: Leeway) -> Terrain {
   proved require grid.has_true_gaps() and are_laid(placements, grid)
   claim identical(result.grid, old grid)
 
   flow = Flow.new(grid)
-  Terrain { counts: flow.accumulate(grid), doubts: doubts.find(grid, flow), grid, flow, placements }
+  Terrain {
+    counts: flow.accumulate(grid),
+    doubts: doubts.find(grid, flow, leeway),
+    grid,
+    flow,
+    placements,
+  }
 }
 
 // The elevations with each pit filled to where it spills. A missing elevation is NaN.

@@ -3,6 +3,9 @@
 // Touching the border isn't the only way. The flood takes each low point of the border as a way
 // out, but unsurveyed ground may block it. The water would then rise, and spill into a catchment
 // that lies well inside the map.
+//
+// A wider survey can also move the end of a culvert. That's like taking its pipe away, which blocks
+// a way out, and laying another, by which water from anywhere could come in.
 
 part proofs/doubts
 
@@ -10,6 +13,7 @@ import graph { UnionFind }
 import ./detours { Detours }
 import ./flood { Flow }
 import ./grid { Cell, Direction, Grid, Kind, index_at, is_gap, is_land, step }
+import ./placing { Leeway }
 
 // The reasons why more land may drain to a point than the grid shows. Several can hold at once.
 pub data Doubts {
@@ -17,7 +21,8 @@ pub data Doubts {
   reaches_edge: Bool = false,
   // The catchment holds or borders a gap that surveyed land encloses.
   reaches_gap: Bool = false,
-  // A flat or a hollow that runs beyond the data may spill into the catchment.
+  // A flat or a hollow that runs beyond the data may spill into the catchment, or a wider survey
+  // may move a culvert and bring water to it.
   may_take_overflow: Bool = false,
 }
 
@@ -101,12 +106,13 @@ spec fn Doubts.include(self, other: Doubts) -> Bool {
 }
 
 // The doubts about the catchment of each index.
-pub fn find(grid: Grid, flow: Flow) -> List<Doubts> {
+pub fn find(grid: Grid, flow: Flow, leeway: Leeway = Leeway {}) -> List<Doubts> {
   proved require flow.drains(grid)
   claim are_thorough(result, grid, flow)
 
   var doubts = List.filled_by(grid.size(), index => own_doubts(grid, index))
-  mark_passes(grid, flow, edit doubts)
+  for index in leeway.sites { doubts[index].may_take_overflow = true }
+  mark_passes(grid, flow, leeway, edit doubts)
   mark_detours(grid, flow, edit doubts)
   carry_downstream(grid, flow, edit doubts)
   doubts
@@ -124,12 +130,12 @@ fn own_doubts(grid: Grid, index: Int) -> Doubts {
 }
 
 // Numbers the basins, and gives each surveyed cell its basin's number. A basin is the land whose
-// water first meets missing data at the same cell.
-fn label_basins(grid: Grid, flow: Flow) -> List<u32> {
+// water first meets missing data at the same cell, or first enters the same pipe that could move.
+fn label_basins(grid: Grid, flow: Flow, leeway: Leeway) -> List<u32> {
   var basins = List.filled(grid.size(), u32(0)), count: u32 = 0
   for index in flow.order {
     receiver = flow.receiver(grid, index)
-    if grid.kinds[receiver] == :surveyed {
+    if grid.kinds[receiver] == :surveyed and not leeway.could_cut(index, flow.directions[index]) {
       basins[index] = basins[receiver]
     } else {
       basins[index] = count
@@ -143,11 +149,11 @@ fn label_basins(grid: Grid, flow: Flow) -> List<u32> {
 // Marks each place where a blocked basin could spill into another. It raises the water a level at a
 // time, and joins the basins that meet. A pass counts only if its two sides weren't joined at a
 // lower level, since the water would have escaped there first.
-fn mark_passes(grid: Grid, flow: Flow, edit doubts: [Doubts]) {
+fn mark_passes(grid: Grid, flow: Flow, leeway: Leeway, edit doubts: [Doubts]) {
   proved require marks_border(doubts, grid)
   claim marks_border(doubts, grid)
 
-  basins = label_basins(grid, flow)
+  basins = label_basins(grid, flow, leeway)
   var lakes = UnionFind.new(), meetings = List<(u32, u32)>(), level = -F32.infinity()
 
   // On a flat, basins meet at nearly every cell, so a meeting is only kept if it joins new ones.
@@ -165,7 +171,10 @@ fn mark_passes(grid: Grid, flow: Flow, edit doubts: [Doubts]) {
     for way in Direction.all {
       neighbor = grid.neighbor(index, way)
       (here, there) = (basins[index], basins[neighbor])
-      if here == there or grid.kinds[neighbor] != :surveyed { continue }
+      if here == there or grid.kinds[neighbor] != :surveyed or leeway.could_cut(index, way) {
+        continue
+      }
+
       if flow.levels[neighbor] <= level and lakes.find(here) != lakes.find(there) {
         doubts[index].may_take_overflow = true
         doubts[neighbor].may_take_overflow = true

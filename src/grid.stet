@@ -227,6 +227,13 @@ pub fn Grid.index_of(self, cell: Cell) -> Int {
   (cell.row + 1) * (@columns + 2) + cell.column + 1
 }
 
+// The same, for a cell that may be in the margin.
+pub fn Grid.index_with_margin(self, cell: Cell) -> Int {
+  require -1 <= cell.column <= @columns, -1 <= cell.row <= @rows
+
+  (cell.row + 1) * (@columns + 2) + cell.column + 1
+}
+
 pub fn Grid.cell_at(self, index: Int) -> Cell {
   claim if is_land(self, index) { @contains(result) and index_at(self, result) == index }
 

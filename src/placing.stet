@@ -10,6 +10,14 @@ pub data Culvert { a: Cell, b: Cell }
 // Where each end of a culvert moved.
 pub data Placement { a: Snap, b: Snap }
 
+// The culverts that a wider survey could lay another way, by moving either end.
+pub data Leeway {
+  // The indexes where their ends are now.
+  ends: Set<Int> = Set(),
+  // Those, and each other index on the map that one of their ends might then take.
+  sites: List<u32> = [],
+}
+
 // Why the culverts were refused. `culvert` is the position in the list of the first that's at
 // fault.
 pub type CulvertError =
@@ -34,8 +42,9 @@ fn name_end(culvert: Size, end: Cell) -> Text {
 }
 
 // An end only takes a cell that's nearer to it than to any other, so no two come to the same one.
-pub fn place(grid: Grid, culverts: [Culvert], radius: F64) -> List<Placement> fails CulvertError {
-  claim if succeeds { radius >= 0.0 and are_placed_from(result, culverts) }
+pub fn place(grid: Grid, culverts: [Culvert], radius: F64) -> (List<Placement>, Leeway)
+    fails CulvertError {
+  claim if succeeds { radius >= 0.0 and are_placed_from(result.0, culverts) }
 
   if not (radius >= 0.0) { fail :bad_radius }
 
@@ -48,7 +57,8 @@ pub fn place(grid: Grid, culverts: [Culvert], radius: F64) -> List<Placement> fa
   shares =
     territories.share_out(grid, Set.of(ends.filter(end => grid.contains(end))).keys(), radius)
 
-  var seen = Set<Cell>(), moves = List<Snap>(), is_open = List.filled(grid.size(), false)
+  var seen = Set<Cell>(), moves = List<Snap>(), loose = Set<Cell>()
+  var is_open = List.filled(grid.size(), false)
   for at, end in ends {
     invariant moves.size == at and every k, move in moves { move.from == ends[k] }
 
@@ -56,12 +66,55 @@ pub fn place(grid: Grid, culverts: [Culvert], radius: F64) -> List<Placement> fa
     if not grid.contains(end) { fail :outside_grid(culvert, end) }
     if not seen.add(end) { fail :repeated_end(culvert, end) }
 
-    choices = choices_of(grid, grid.index_of(end), shares[end], edit is_open)
+    reached = reach_from(grid, grid.index_of(end), shares[end], edit is_open)
+    choices = reached.filter(index => grid.kinds[index] == :surveyed)
     to = choices.min_by(index => rank(grid, end, index)) else fail :no_surveyed_cell(culvert, end)
     moves.push(Snap.within(grid, end, grid.cell_at(to), radius))
+
+    // Any ground that it reached with no elevation could turn out to be lower.
+    if choices.size < reached.size { loose.add(end) }
   }
 
-  List.filled_by(culverts.size, at => Placement { a: moves[2 * at], b: moves[2 * at + 1] })
+  placements =
+    List.filled_by(culverts.size, at => Placement { a: moves[2 * at], b: moves[2 * at + 1] })
+  (placements, Leeway.of(grid, placements, loose, shares))
+}
+
+// `loose` has each end that could move, by the cell where it was given.
+fn Leeway.of(
+  grid: Grid,
+  placements: [Placement],
+  loose: Set<Cell>,
+  shares: Map<Cell, List<u32>>,
+) -> Leeway {
+  var leeway = Leeway {}
+  for Placement { a, b } in placements {
+    if not loose.has(a.from) and not loose.has(b.from) { continue }
+
+    for move in [a, b] {
+      to = grid.index_of(move.to)
+      leeway.ends.add(to)
+      if loose.has(move.from) {
+        leeway.sites.extend(shares[move.from].filter(index => could_take(grid, move, index)))
+      } else {
+        leeway.sites.push(u32(to))
+      }
+    }
+  }
+
+  leeway
+}
+
+// Whether a step is through a pipe that a wider survey could take away.
+pub fn Leeway.could_cut(self, index: Int, way: Direction) -> Bool {
+  way == :pipe and @ends.has(index)
+}
+
+// More survey only adds to the choices of an end that's given on surveyed ground, so that never
+// takes a worse cell. One that's given on missing data might, once it has a height to keep below.
+fn could_take(grid: Grid, move: Snap, index: Int) -> Bool {
+  is_no_worse = rank(grid, move.from, index) <= rank(grid, move.from, grid.index_of(move.to))
+  grid.is_on_map(index) and (is_no_worse or grid.kinds[grid.index_of(move.from)] != :surveyed)
 }
 
 // The placements are those of the caller's culverts, in the caller's order.
@@ -71,20 +124,20 @@ pub spec fn are_placed_from(placements: [Placement], culverts: [Culvert]) -> Boo
   }
 }
 
-// The surveyed cells of its territory that an end can get to from `start` without climbing. One
-// that's given on missing data has no height to keep below, so it may take any of them.
-// `is_open` is scratch space, which is all false before and after.
-fn choices_of(grid: Grid, start: Int, territory: [u32], edit is_open: [Bool]) -> List<u32> {
-  if grid.kinds[start] != :surveyed {
-    return territory.filter(index => grid.kinds[index] == :surveyed)
-  }
+// The cells of its territory that an end can get to from `start` without climbing. It goes no
+// further than the first step onto missing data. One that's given on missing data has no height to
+// keep below, so it can get to them all. `is_open` is scratch space, which is all false before and
+// after.
+fn reach_from(grid: Grid, start: Int, territory: [u32], edit is_open: [Bool]) -> List<u32> {
+  if grid.kinds[start] != :surveyed { return copy territory }
 
-  for index in territory {
-    is_open[index] = grid.kinds[index] == :surveyed and index != start
-  }
+  for index in territory { is_open[index] = index != start }
 
   var reached: List<u32> = [u32(start)], done = 0
   while reached.get(done) is some(index) {
+    done += 1
+    if grid.kinds[index] != :surveyed { continue }
+
     for way in Direction.all[..Int(Direction.pipe)] {
       neighbor = grid.neighbor(index, way)
       if is_open[neighbor] and grid.ground[neighbor] <= grid.ground[index] {
@@ -92,8 +145,6 @@ fn choices_of(grid: Grid, start: Int, territory: [u32], edit is_open: [Bool]) ->
         reached.push(u32(neighbor))
       }
     }
-
-    done += 1
   }
 
   for index in territory { is_open[index] = false }

@@ -62,7 +62,7 @@ test "each end moves where a plain search puts it" (landscape: Landscape, seed: 
 
   for radius in [0.0, 10.0, 20.0, F64(Sim.below(60)), F64.infinity()] {
     moves = ends.map(end => plain_move(grid, ends, end, radius))
-    placements = place(grid, culverts, radius) catch error {
+    (placements, _) = place(grid, culverts, radius) catch error {
       at = moves.find_where(move => move is none) else panic("every end has a cell to take")
       expect error == :no_surveyed_cell(at / 2, ends[at])
       continue
@@ -84,7 +84,7 @@ test "an end that's given on surveyed ground never has to climb to get where it 
   grid = survey.grid()
   culverts = survey.pipes.map(((a, b)) => Culvert { a, b })
   for radius in [F64(Sim.below(60)), F64.infinity()] {
-    for move in place(grid, culverts, radius).flat_map(ends => [ends.a, ends.b]) {
+    for move in place(grid, culverts, radius).0.flat_map(ends => [ends.a, ends.b]) {
       expect below(grid, move.from, surveyed_cells(grid)).has(move.to)
     }
   }
@@ -94,12 +94,12 @@ const across = Culvert { a: Cell { column: 0, row: 0 }, b: Cell { column: 7, row
 
 test "ground that's exactly the radius away is taken, though 3 * 0.1 rounds up" {
   grid = Grid.new(8, 1, 0.1, [4.0, 3.0, 2.0, 1.0, 5.0, 5.0, 5.0, 5.0], none)
-  expect place(grid, [across], 0.3)[0].a
+  expect place(grid, [across], 0.3).0[0].a
     == Snap { from: across.a, to: Cell { column: 3, row: 0 }, distance: 0.3 }
-  expect place(grid, [across], 0.299_999_999)[0].a.to.column == 2
+  expect place(grid, [across], 0.299_999_999).0[0].a.to.column == 2
 }
 
 test "minus zero is no lower than zero" {
   grid = Grid.new(8, 1, 1.0, [0.0, -0.0, 1.0, 1.0, 1.0, 1.0, 1.0, 1.0], none)
-  expect place(grid, [across], 2.0)[0].a.to == across.a
+  expect place(grid, [across], 2.0).0[0].a.to == across.a
 }

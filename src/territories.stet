@@ -10,12 +10,13 @@ import ./snap { radius_in_cells }
 // A rectangle of cells, which includes its top left and bottom right corners.
 data Block { first: Cell, last: Cell }
 
-// The indexes in the territory of each end, in no special order. No two ends may be the same.
+// The indexes in the territory of each end, in no special order. They include the margin's, since a
+// wider survey would cover it. No two ends may be the same.
 pub fn share_out(grid: Grid, ends: [Cell], radius: F64) -> Map<Cell, List<u32>> {
   var territories = Map.of(ends, end => (end, List<u32>()))
   whole = Block {
-    first: Cell { column: 0, row: 0 },
-    last: Cell { column: grid.columns - 1, row: grid.rows - 1 },
+    first: Cell { column: -1, row: -1 },
+    last: Cell { column: grid.columns, row: grid.rows },
   }
 
   share_block(grid, whole, ends, radius_in_cells(grid, radius), edit territories)
@@ -43,7 +44,9 @@ fn share_block(
     for row in block.first.row..=block.last.row {
       for column in block.first.column..=block.last.column {
         cell = Cell { column, row }
-        if is_in_reach(owner, cell, most_cells) { territory.push(u32(grid.index_of(cell))) }
+        if is_in_reach(owner, cell, most_cells) {
+          territory.push(u32(grid.index_with_margin(cell)))
+        }
       }
     }
   } else if block.first != block.last {

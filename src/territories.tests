@@ -11,7 +11,6 @@ test "a cell goes to the one end that's nearest, if that's within the radius" (_
     var expected = Map.of(ends, end => (end, List<u32>()))
     for index in 0..grid.size() {
       cell = grid.cell_at(index)
-      if not grid.contains(cell) { continue }
       least = ends.map(end => squared_distance(end, cell)).min() else continue
       [owner] = ends.filter(end => squared_distance(end, cell) == least) else continue
       if F64(least) <= radius * radius { expected[owner].push(u32(index)) }

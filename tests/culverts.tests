@@ -178,6 +178,23 @@ test "so may land that isn't below the pipe" {
   expect catchment.area == 100.0 and catchment.coverage == overflow
 }
 
+// Generated land seldom has these two.
+test "so may a surveyed cell that an end could get to by way of new ground" {
+  rows = "675900098/884100099/093000000/000000000"
+  wider = drawn("659999999/{rows}", [pipe((0, 1), (8, 1))], 30.0)
+  expect wider.flow_path(at(8, 0))[..3] == [at(8, 0), at(8, 1), at(2, 3)]
+
+  expect drawn(rows, [pipe((0, 0), (8, 0))], 0.0).catchment_at(at(2, 2)).coverage == :complete
+  expect drawn(rows, [pipe((0, 0), (8, 0))], 30.0).catchment_at(at(2, 2)).coverage == overflow
+}
+
+test "and a higher one, where an end that's given on missing data could stop" {
+  rows = "00.000040/074622987/093669950/069.86990/069999990/069998690/900000000"
+  culverts = [pipe((3, 3), (2, 0))]
+  expect drawn(rows.replace("9.8", "988"), culverts, 40.0).culverts()[0].ends.a.to == at(5, 1)
+  expect drawn(rows, culverts, 40.0).catchment_at(at(5, 1)).coverage == overflow
+}
+
 test "culverts in a ring send no water round it" {
   terrain = drawn(pond, [pipe((2, 2), (4, 3)), pipe((4, 2), (2, 3)), pipe((3, 2), (3, 3))])
   expect terrain.catchment_at(at(5, 3)).area == drawn(pond, []).catchment_at(at(5, 3)).area
