@@ -68,6 +68,21 @@ test "a stream runs through a culvert uncut, and the bank above it is no stream"
   expect terrain.catchment_near(at(3, 4), 600.0, 10.0).0.to == at(3, 3)
 }
 
+test "a point that's nearer to a pipe than to any stream cell snaps to the inlet" {
+  terrain = drawn("9.../8.../..../..54/..../2.../1...", [pipe((0, 1), (0, 5))])
+  (moved, catchment) = terrain.catchment_near(at(0, 3), 0.0, 30.0)
+  expect moved == Snap { from: at(0, 3), to: at(0, 1), distance: 20.0 } and catchment.area == 200.0
+  expect terrain.catchment_near(at(0, 4), 0.0, 30.0).0
+    == Snap { from: at(0, 4), to: at(0, 1), distance: 30.0 }
+
+  // The inlet is out of reach, the creek is as near, the point is on a stream, the inlet isn't.
+  expect terrain.catchment_near(at(0, 4), 0.0, 20.0).0
+    == Snap { from: at(0, 4), to: at(0, 5), distance: 10.0 }
+  expect terrain.catchment_near(at(1, 3), 0.0, 50.0).0.to == at(2, 3)
+  expect terrain.catchment_near(at(0, 5), 0.0, 50.0).0.to == at(0, 5)
+  expect terrain.catchment_near(at(0, 3), 300.0, 30.0).0.to == at(0, 5)
+}
+
 test "the ends move to the lowest ground within the radius" {
   report = drawn(pond, [pipe((2, 3), (2, 5))], 10.0).culverts()[0]
   expect report.ends.a == Snap { from: at(2, 3), to: at(3, 3), distance: 10.0 }

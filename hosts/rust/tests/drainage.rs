@@ -96,6 +96,15 @@ fn a_culvert_near_the_edge_of_a_cut_valley_may_take_overflow() {
 }
 
 #[test]
+fn a_point_on_the_road_snaps_to_the_culvert_under_it() {
+    let terrain = Land::valley(240).with_road(82).terrain().unwrap();
+    let (snap, catchment) = terrain
+        .catchment_near(&cell(121, 83), 15_000.0, 100.0)
+        .unwrap();
+    assert_eq!((snap.to, catchment.area), (cell(122, 81), 1_641_900.0));
+}
+
+#[test]
 fn a_bad_culvert_is_refused_with_its_number() {
     let mut land = Land::plateau(8);
     let (a, b, c) = (cell(1, 1), cell(2, 5), cell(4, 4));
