@@ -316,26 +316,84 @@ test "a point that can't be snapped is refused" {
   expect terrain.catchment_near(at(Int.min_value(), 3), 400.0, 10.0) fails :outside_grid(_)
 }
 
-test "a point snaps to the nearest of the listed streams" (landscape: Landscape, seed: Int) {
-  survey = surveys.generated(landscape, seed, 14).bare_and_piped(seed)
-  terrain = terrain_of(survey)
-  point = at(Sim.below(survey.columns), Sim.below(survey.rows))
-  (min_area, radius) = (100.0 * F64(Sim.below(20)), F64(Sim.below(60)))
+// The square of the distance from a point to the line between two cells, by trying each step along
+// it. With as many steps as its length squared, one of them is the very nearest.
+fn plain_line_distance(point: Cell, a: Cell, b: Cell) -> F64 {
+  (across, down) = (b.column - a.column, b.row - a.row)
+  steps = across * across + down * down
+  squares = List.filled_by(steps + 1, k => {
+    ((a.column - point.column) * steps + k * across).pow(2)
+      + ((a.row - point.row) * steps + k * down).pow(2)
+  })
 
-  var choices = List<(Snap, F64)>()
-  for to in terrain.streams(min_area).flat_map(stream => stream.cells) {
-    distance = 10.0 * F64((to.column - point.column).pow(2) + (to.row - point.row).pow(2)).sqrt()
-    if distance <= radius {
-      choices.push((Snap { from: point, to, distance }, terrain.catchment_at(to).area))
+  F64(squares.min() else panic("a line has ends")) / F64(steps * steps)
+}
+
+// Lists each stream cell within the radius, and then each line of a culvert whose inlet is one.
+fn plain_snap(terrain: Terrain, point: Cell, min_area: F64, radius: F64) -> Snap? {
+  var choices = List<(F64, Bool, Snap)>()
+  for to in Set.of(terrain.streams(min_area).flat_map(stream => stream.cells)) {
+    square = F64((to.column - point.column).pow(2) + (to.row - point.row).pow(2))
+    move = Snap { from: point, to, distance: 10.0 * square.sqrt() }
+    if move.distance > radius { continue }
+
+    choices.push((square, false, move))
+    for report in terrain.culverts().filter(each => each.intake?.inlet == to) {
+      choices.push((plain_line_distance(point, report.ends.a.to, report.ends.b.to), true, move))
     }
   }
 
-  if choices.min_by(((move, area)) => (move.distance, area, move.to.row, move.to.column))
-      is some(best) {
-    expect terrain.catchment_near(point, min_area, radius)
-      == (best.0, terrain.catchment_at(best.0.to))
-  } else {
-    expect terrain.catchment_near(point, min_area, radius) fails :no_stream_nearby
+  best = try choices.min_by(((square, is_line, move)) => {
+    (square, is_line, terrain.catchment_at(move.to).area, move.to.row, move.to.column)
+  })
+
+  best.2
+}
+
+test "a point snaps to the nearest of the listed streams and culverts" (
+  landscape: Landscape,
+  seed: Int,
+) {
+  survey = surveys.generated(landscape, seed, 14).bare_and_piped(seed)
+  terrain = terrain_of(survey)
+  for _ in 0..5 {
+    point = at(Sim.below(survey.columns), Sim.below(survey.rows))
+    (min_area, radius) = (100.0 * F64(Sim.below(20)), F64(Sim.below(120)))
+    if plain_snap(terrain, point, min_area, radius) is some(move) {
+      expect terrain.catchment_near(point, min_area, radius)
+        == (move, terrain.catchment_at(move.to))
+    } else {
+      expect terrain.catchment_near(point, min_area, radius) fails :no_stream_nearby
+    }
+  }
+}
+
+// This is the harm alone: the map draws a stream through the point, and the snap goes elsewhere.
+test "a point that the streams are drawn through snaps to one of those" (
+  landscape: Landscape,
+  seed: Int,
+) {
+  survey = surveys.generated(landscape, seed, 14).piped(seed)
+  terrain = terrain_of(survey)
+  min_area = 100.0 * F64(Sim.below(8))
+
+  // For each cell that a step of a stream passes right through, the cells where such steps begin.
+  var crossings = Map<Cell, List<Cell>>()
+  for stream in terrain.streams(min_area) {
+    for k, from in stream.cells {
+      crossings.get_or_insert(from, []).push(from)
+      to = stream.cells.get(k + 1) else continue
+      (across, down) = (to.column - from.column, to.row - from.row)
+      parts = across.gcd(down)
+      for part in 1..parts {
+        point = at(from.column + across / parts * part, from.row + down / parts * part)
+        crossings.get_or_insert(point, []).push(from)
+      }
+    }
+  }
+
+  for point, starts in crossings {
+    expect starts.has(terrain.catchment_near(point, min_area, F64.infinity()).0.to)
   }
 }
 
