@@ -12,7 +12,7 @@ None.
    complete takes in no land from beyond the data, whatever a wider survey shows, with the same culverts and
    any radius, and whether or not heights are equal.
 4. A point beside a creek snaps to that creek, however large a river is nearby, and I'm told where
-   it moved.
+   it moved. Where a creek runs through a culvert, the line of the pipe is part of it.
 5. The streams join up: each one runs into another or off the map.
 6. A grid or a question that makes no sense is refused with a reason, and never gets a made-up answer.
 7. I'm told of a pit exactly when my point is under water, and the area at its spill includes all of my

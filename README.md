@@ -158,6 +158,10 @@ for culvert in terrain.culverts()? {
   within the radius, the call fails. A snap sees all of `streams(min_area)`, however short. The grid can't tell how
   large a river is where it enters the map, so a point on it may move to a creek. Use a wider survey, or ask
   at the exact cell with `catchment_at`.
+- **Snapping over a pipe.** A snap also sees each culvert whose inlet is a stream cell within the radius. If the
+  straight line between the middles of its ends, after they've moved, passes strictly nearer to the point than every
+  stream cell, the point moves to the inlet. Among culverts, it takes the nearest line, then the smaller area, and
+  then the first inlet, row by row. The `distance` is still to the cell that the point moved to.
 - **Gaps.** Missing data that reaches the edge, such as the sea, is off the map. A gap that land encloses
   is filled like a pit, so a river keeps its catchment across it. Its cells count toward `area`, and
   `gap_area` says how much of that they are.

@@ -247,6 +247,7 @@ export fn Terrain.catchment_at(self, outlet: Cell) -> Catchment fails QueryError
 
 // Moves a point to the nearest cell of `streams(min_area)` that's within `radius`, and returns that
 // move and the catchment there. Of cells that are equally near, it takes the one that drains least.
+// If the line of a culvert is nearer still, and its inlet is such a cell, the point moves there.
 export fn Terrain.catchment_near(self, point: Cell, min_area: F64, radius: F64) -> (Snap, Catchment)
     fails QueryError {
   claim succeeds
@@ -269,7 +270,8 @@ export fn Terrain.catchment_near(self, point: Cell, min_area: F64, radius: F64) 
   if not @grid.contains(point) { fail :outside_grid(point) }
   if not (min_area >= 0.0) { fail :bad_min_area }
   if not (radius >= 0.0) { fail :bad_radius }
-  moved = snap.to_stream(@grid, @counts, min_area, point, radius) else fail :no_stream_nearby
+  moved = snap.to_stream_or_inlet(@grid, @flow, @counts, min_area, point, radius)
+    else fail :no_stream_nearby
   (moved, @catchment_at(moved.to))
 }
 

@@ -154,6 +154,8 @@ pub fn Grid.lay_pipe(edit self, a: Int, b: Int) {
   @piped_blocks[b / block_size] = true
 }
 
+pub fn Grid.has_pipes(self) -> Bool { not @other_ends.is_empty() }
+
 // Takes off the map each gap that's joined to the margin, even by a corner.
 fn remove_open_gaps(edit kinds: [Kind], stride: Int) {
   claim only_opens_gaps(old kinds, kinds)

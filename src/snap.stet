@@ -1,7 +1,8 @@
 // Moves a point onto the nearest stream.
 
-part proofs/snap
+part snap_pipes, proofs/snap
 
+import ./flood { Flow }
 import ./grid { Cell, Grid, index_at, rounding, squared_distance }
 import ./streams { drains_enough, is_stream }
 
@@ -14,7 +15,7 @@ pub data Snap {
 }
 
 // Returns none if there's no stream within `radius`.
-pub fn to_stream(grid: Grid, counts: [u32], min_area: F64, point: Cell, radius: F64) -> Snap? {
+fn to_stream(grid: Grid, counts: [u32], min_area: F64, point: Cell, radius: F64) -> Snap? {
   require grid.contains(point), radius >= 0.0
   claim (result is not none) == has_stream_within(grid, counts, min_area, point, radius)
   claim if result is some(moved) { moved.is_to_nearest(grid, counts, min_area, point, radius) }

@@ -83,6 +83,14 @@ test "a point that's nearer to a pipe than to any stream cell snaps to the inlet
   expect terrain.catchment_near(at(0, 3), 300.0, 30.0).0.to == at(0, 5)
 }
 
+test "of two pipes that pass equally near, a point takes the smaller, and then the first" {
+  pipes: List<Culvert> = [pipe((0, 1), (0, 5)), pipe((2, 1), (2, 5))]
+  (top, column) = each(("9..", 2), ("..9", 0), ("9.9", 0))
+  terrain =
+    drawn("{top}/8.8/.../.../.../2.2", if each(false, true) { pipes.reversed() } else { pipes })
+  expect terrain.catchment_near(at(1, 3), 0.0, 30.0).0.to == at(column, 1)
+}
+
 test "the ends move to the lowest ground within the radius" {
   report = drawn(pond, [pipe((2, 3), (2, 5))], 10.0).culverts()[0]
   expect report.ends.a == Snap { from: at(2, 3), to: at(3, 3), distance: 10.0 }
