@@ -5,6 +5,7 @@ part proofs/culverts
 import ./doubts { Coverage, Doubts }
 import ./flood { Flow, are_counted }
 import ./grid { Cell, Grid, exact_area, index_at, is_land, step }
+import ./pit { Pit }
 import ./placing { Placement }
 
 pub data CulvertReport {
@@ -20,6 +21,8 @@ pub data Intake {
   // The area and the coverage of that cell's catchment.
   area: F64,
   coverage: Coverage,
+  // This is given just if the inlet is under water.
+  pit: Pit?,
   // The part of the area whose water passes through no other culvert first.
   direct_area: F64,
   // The position in the list of the next culvert that it passes through, if there is one.
@@ -64,6 +67,7 @@ pub fn report(
         inlet: grid.cell_at(inlet),
         area: grid.area_of(counts[inlet]),
         coverage: doubts[inlet].coverage(),
+        pit: none,
         direct_area: grid.area_of(direct_counts[at]),
         next: if next < placements.size { next } else { none },
       }

@@ -11,3 +11,5 @@ cargo run --offline --quiet --manifest-path hosts/rust/Cargo.toml -- valley 120 
   grep 'The point is in a pit'
 cargo run --offline --quiet --manifest-path hosts/rust/Cargo.toml -- valley 100 140 dist/map.bmp |
   grep 'Water enters at'
+cargo run --offline --quiet --manifest-path hosts/rust/Cargo.toml -- valley 100 140 dist/map.bmp |
+  grep 'The inlet is in a pit'

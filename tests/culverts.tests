@@ -54,8 +54,15 @@ test "a culvert drains a pond, whichever end is given first" {
   terrain = drawn(pond, [each(pipe((3, 3), (3, 5)), pipe((3, 5), (3, 3)))])
   expect terrain.filled_elevations() == surveys.drawn(pond.replace("/", "\n")).elevations
   expect terrain.flow_path(at(3, 2)) == [at(3, 2), at(3, 3), at(3, 5), at(3, 6)]
-  expect terrain.culverts()[0].intake
-    == Intake { inlet: at(3, 3), area: 600.0, coverage: :complete, direct_area: 600.0, next: none }
+  expect terrain.culverts()[0].intake == Intake {
+    inlet: at(3, 3),
+    area: 600.0,
+    coverage: :complete,
+    pit: none,
+    direct_area: 600.0,
+    next: none,
+  }
+
   expect terrain.catchment_at(at(3, 4)).area == 100.0
   below = terrain.catchment_at(at(3, 5))
   expect below.area == 1000.0 and below.boundary.pieces.size == 1
@@ -107,6 +114,7 @@ test "an end doesn't jump over a bank to lower ground" {
   expect report.intake is some(water)
     and (water.inlet, water.area) == (at(3, 3), 600.0)
     and water.coverage == :complete
+    and water.pit is none
 }
 
 test "an end crosses level ground, but no rise and no missing data, unless it's given on that" {
@@ -158,6 +166,12 @@ test "two hollows that a drowned culvert joins are one pit" {
   expect intake?.inlet == at(3, 2) and intake?.area == 200.0
   pit = terrain.catchment_at(at(3, 2)).pit else panic("it should be under water")
   expect pit.depth == 2.0 and pit.spill == at(8, 3) and pit.area == 500.0
+}
+
+test "the list says that an inlet is under water" {
+  intake = drawn(hollows, [pipe((3, 2), (7, 2))]).culverts()[0].intake else panic("it isn't dry")
+  expect (intake.inlet, intake.area) == (at(3, 2), 200.0) and intake.coverage == :complete
+  expect intake.pit == Pit { depth: 2.0, spill: at(8, 3), area: 500.0, coverage: :complete }
 }
 
 test "a lake beyond the data could back up through a culvert" {
@@ -282,6 +296,7 @@ test "the list agrees with following a drop from each cell" (landscape: Landscap
           inlet: path[k - 1],
           area: 0.0,
           coverage,
+          pit: none,
           direct_area: 0.0,
           next: none,
         }
