@@ -286,6 +286,10 @@ export fn Terrain.culverts(self) -> List<CulvertReport> {
     if report.intake is some(water) { is_marked_rightly(self, index_at(@grid, water.inlet)) }
   }
 
+  claim every report in result {
+    if report.intake is some(water) { @reports_pit(water.pit, index_at(@grid, water.inlet)) }
+  }
+
   claim every at in 0..result.size { adds_up(@grid, @flow, @placements, at) } by {
     culverts.areas_add_up(@grid, @flow, @placements, at)
   }

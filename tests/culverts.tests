@@ -291,12 +291,12 @@ test "the list agrees with following a drop from each cell" (landscape: Landscap
     for k in 1..path.size {
       position = steps.get((path[k - 1], path[k])) else continue
       if not intakes.has(position) {
-        coverage = terrain.catchment_at(path[k - 1]).coverage
+        catchment = terrain.catchment_at(path[k - 1])
         intakes[position] = Intake {
           inlet: path[k - 1],
           area: 0.0,
-          coverage,
-          pit: none,
+          coverage: catchment.coverage,
+          pit: catchment.pit,
           direct_area: 0.0,
           next: none,
         }
