@@ -15,8 +15,8 @@ None.
    it moved. Where a creek runs through a culvert, the line of the pipe is part of it.
 5. The streams join up: each one runs into another or off the map.
 6. A grid or a question that makes no sense is refused with a reason, and never gets a made-up answer.
-7. I'm told of a pit exactly when my point is under water, and the area at its spill includes all of my
-   point's.
+7. I'm told of a pit exactly when my point, or a culvert's inlet, is under water, and the area at its spill
+   includes all of that cell's.
 8. A culvert's area is exactly the land whose water passes through it: its direct area, plus the areas of the
    culverts that have it as their next.
 9. An end that I give on surveyed ground never climbs on its way to where it moves.

@@ -136,7 +136,8 @@ for culvert in terrain.culverts()? {
 - **The list.** A culvert is dry, and has no `intake`, if neither end drains straight to the other. Otherwise
   you get the `inlet` where water enters, and the `area` and `coverage` of that cell's catchment. `direct_area`
   is the part that passes through no other culvert first, and `next` is the position in the list of the next
-  culvert that the water passes through, if any.
+  culvert that the water passes through, if any. If the inlet is under water, `pit` is the same as for that
+  cell's catchment. The pit may take far more than the pipe does, so look at it before you size one.
 
 ## What it decides
 - **Flats.** Water crosses dead-level ground by the shortest way to an outlet, so streams there are

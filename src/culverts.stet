@@ -5,7 +5,7 @@ part proofs/culverts
 import ./doubts { Coverage, Doubts }
 import ./flood { Flow, are_counted }
 import ./grid { Cell, Grid, exact_area, index_at, is_land, step }
-import ./pit { Pit }
+import ./pit { Pit, PitFinder, is_pit_at }
 import ./placing { Placement }
 
 pub data CulvertReport {
@@ -39,16 +39,20 @@ pub fn report(
   proved require flow.drains(grid)
     and are_counted(counts, grid, flow)
     and are_laid(placements, grid)
+  proved require flow.fills_pits(grid) and grid.has_true_gaps()
   claim result.size == placements.size
   claim every at, each in result { each.is_true_of(grid, flow, placements, at) }
   claim every each in result {
     if each.intake is some(water) {
-      doubts.get(index_at(grid, water.inlet)) is some(own) and water.coverage == own.coverage()
+      doubts.get(index_at(grid, water.inlet)) is some(own)
+        and water.coverage == own.coverage()
+        and is_pit_at(water.pit, grid, flow, doubts, index_at(grid, water.inlet))
     }
   }
 
   if placements.is_empty() { return [] }
 
+  pits = inlet_pits(grid, flow, counts, doubts, placements)
   firsts = first_culverts(grid, flow, placements)
   var direct_counts = List.filled(placements.size + 1, 0)
   for index, first in firsts {
@@ -67,7 +71,7 @@ pub fn report(
         inlet: grid.cell_at(inlet),
         area: grid.area_of(counts[inlet]),
         coverage: doubts[inlet].coverage(),
-        pit: none,
+        pit: pits[at],
         direct_area: grid.area_of(direct_counts[at]),
         next: if next < placements.size { next } else { none },
       }
@@ -85,6 +89,35 @@ fn inlet_of(grid: Grid, flow: Flow, ends: Placement) -> Int? {
   (a, b) = (grid.index_of(ends.a.to), grid.index_of(ends.b.to))
   if flow.receiver(grid, a) == b { return a }
   if flow.receiver(grid, b) == a { b } else { none }
+}
+
+// For each culvert, the pit that its inlet is in, if it has both.
+fn inlet_pits(
+  grid: Grid,
+  flow: Flow,
+  counts: [u32],
+  doubts: [Doubts],
+  placements: [Placement],
+) -> List<Pit?> {
+  proved require flow.drains(grid) and flow.fills_pits(grid) and are_counted(counts, grid, flow)
+  proved require grid.has_true_gaps() and are_laid(placements, grid)
+  claim result.size == placements.size
+  claim every at, pit in result {
+    is_pit_at(pit, grid, flow, doubts, inlet_index(grid, flow, placements[at]))
+  }
+
+  var finder = PitFinder.new(grid), pits = List<Pit?>()
+  for ends in placements {
+    pits.push(
+      if inlet_of(grid, flow, ends) is some(inlet) {
+        finder.pit_at(grid, flow, counts, doubts, inlet)
+      } else {
+        none
+      }
+    )
+  }
+
+  pits
 }
 
 // For each index, the first culvert that its water passes through, or `placements.size` for none.

@@ -17,33 +17,35 @@ pub data Pit {
   coverage: Coverage,
 }
 
-// The pit at this cell, or none if the cell isn't under water.
-pub fn Pit.at(grid: Grid, flow: Flow, counts: [u32], doubts: [Doubts], point: Int) -> Pit? {
+// The pit at this cell, or none if the cell isn't under water. `known` may have the spills of some
+// indexes, with 0 for the rest.
+pub fn Pit.at(
+  grid: Grid,
+  flow: Flow,
+  counts: [u32],
+  doubts: [Doubts],
+  point: Int,
+  known: [u32] = [],
+) -> Pit? {
   proved require flow.drains(grid) and flow.fills_pits(grid) and are_counted(counts, grid, flow)
-  proved require grid.has_true_gaps() and is_land(grid, point)
+  proved require grid.has_true_gaps() and is_land(grid, point) and are_spills(known, grid, flow)
   claim terminates
-  claim (result is not none) == is_under_water(grid, flow, point)
-  claim if result is some(pit) {
-    pit.is_true_of(grid, flow, point)
-      and doubts.get(index_at(grid, pit.spill)) is some(own)
-      and pit.coverage == own.coverage()
-  }
+  claim is_pit_at(result, grid, flow, doubts, point)
 
   if grid.kinds[point] == :gap or not flow.is_filled(grid, point) { return none }
 
   var spill = point
   while grid.kinds[spill] == :gap or flow.is_filled(grid, spill) {
-    invariant flow.drains_to(grid, point, spill)
-    invariant every other: Int {
-      if flow.drains_to(grid, point, other) and is_dry(grid, flow, other) {
-        flow.drains_to(grid, spill, other)
-      }
-    }
-
+    invariant passes_no_dry_cell(grid, flow, point, spill)
     decreases flow.rank(spill)
 
-    proof flood.drains_further(flow, grid, point, spill)
-    spill = flow.receiver(grid, spill)
+    if known.get(spill) is some(found) and found != 0 {
+      proof drains_on(grid, flow, point, spill, found)
+      spill = found
+    } else {
+      proof flood.drains_further(flow, grid, point, spill)
+      spill = flow.receiver(grid, spill)
+    }
   }
 
   proof takes_in_more(grid, flow, point, spill)
@@ -53,6 +55,66 @@ pub fn Pit.at(grid: Grid, flow: Flow, counts: [u32], doubts: [Doubts], point: In
     area: grid.area_of(counts[spill]),
     coverage: doubts[spill].coverage(),
   }
+}
+
+// Finds the pits at many cells. They may share one long way to a spill, so it follows each way
+// once.
+pub type PitFinder { known: List<u32> }
+
+pub fn PitFinder.new(grid: Grid) -> PitFinder {
+  PitFinder { known: List.filled(grid.size(), u32(0)) }
+}
+
+pub fn PitFinder.pit_at(
+  edit self,
+  grid: Grid,
+  flow: Flow,
+  counts: [u32],
+  doubts: [Doubts],
+  point: Int,
+) -> Pit? {
+  proved require flow.drains(grid) and flow.fills_pits(grid) and are_counted(counts, grid, flow)
+  proved require grid.has_true_gaps() and is_land(grid, point) and @is_sound(grid, flow)
+  claim @is_sound(grid, flow) and is_pit_at(result, grid, flow, doubts, point)
+
+  pit = try Pit.at(grid, flow, counts, doubts, point, @known)
+  spill = grid.index_of(pit.spill)
+  var index = point
+  while index != spill and @known[index] == 0 {
+    invariant @is_sound(grid, flow) and passes_no_dry_cell(grid, flow, index, spill)
+
+    @known[index] = u32(spill)
+    index = flow.receiver(grid, index)
+  }
+
+  pit
+}
+
+pub spec fn PitFinder.is_sound(self, grid: Grid, flow: Flow) -> Bool {
+  are_spills(@known, grid, flow)
+}
+
+spec fn are_spills(known: [u32], grid: Grid, flow: Flow) -> Bool {
+  every i, spill in known {
+    spill == 0 or passes_no_dry_cell(grid, flow, i, spill) and is_dry(grid, flow, spill)
+  }
+}
+
+// Water from `start` comes to `index`, and to no dry cell before that.
+spec fn passes_no_dry_cell(grid: Grid, flow: Flow, start: Int, index: Int) -> Bool {
+  flow.drains_to(grid, start, index) and every other: Int {
+    if flow.drains_to(grid, start, other) and is_dry(grid, flow, other) {
+      flow.drains_to(grid, index, other)
+    }
+  }
+}
+
+// There's a pit exactly if the point is under water, and it has the doubts of its spill.
+pub spec fn is_pit_at(report: Pit?, grid: Grid, flow: Flow, doubts: [Doubts], point: Int) -> Bool {
+  pit = report else return not is_under_water(grid, flow, point)
+  pit.is_true_of(grid, flow, point)
+    and doubts.get(index_at(grid, pit.spill)) is some(own)
+    and pit.coverage == own.coverage()
 }
 
 // Whether a cell has an elevation, and its filled elevation is higher.

@@ -5,7 +5,7 @@ mod picture;
 use mapper::{cell, Land};
 use picture::Picture;
 use std::{env, error::Error, fs, process::ExitCode};
-use stet_drainage::{Cell, Coverage, CulvertReport};
+use stet_drainage::{Cell, Coverage, CulvertReport, Pit};
 
 const USAGE: &str = "usage: mapper valley|plateau COLUMN ROW MAP.bmp";
 const SIDE: usize = 240;
@@ -45,12 +45,7 @@ fn run(args: &[String]) -> Result<(), Box<dyn Error>> {
     println!("{:.2} ha drains to it.", catchment.area / HECTARE);
     print_coverage(&catchment.coverage);
     if let Some(pit) = &catchment.pit {
-        println!(
-            "The point is in a pit, {:.2} m deep there, which spills at column {}, row {}.",
-            pit.depth, pit.spill.column, pit.spill.row
-        );
-        println!("{:.2} ha drains to the spill.", pit.area / HECTARE);
-        print_coverage(&pit.coverage);
+        print_pit("point", pit);
     }
 
     let culverts = terrain.culverts()?;
@@ -102,9 +97,21 @@ fn print_culvert(number: usize, culvert: &CulvertReport) {
         intake.direct_area / HECTARE
     );
     print_coverage(&intake.coverage);
+    if let Some(pit) = &intake.pit {
+        print_pit("inlet", pit);
+    }
     if let Some(next) = intake.next {
         println!("Its water passes through culvert {next} next.");
     }
+}
+
+fn print_pit(place: &str, pit: &Pit) {
+    println!(
+        "The {place} is in a pit, {:.2} m deep there, which spills at column {}, row {}.",
+        pit.depth, pit.spill.column, pit.spill.row
+    );
+    println!("{:.2} ha drains to the spill.", pit.area / HECTARE);
+    print_coverage(&pit.coverage);
 }
 
 fn print_coverage(coverage: &Coverage) {

@@ -182,3 +182,30 @@ fn any_layout_of_culverts_with_a_wide_radius() {
         }
     }
 }
+
+/// Following each inlet's water to the spill would take a thousand times as long as one path.
+#[test]
+fn a_thousand_culverts_in_one_long_pit() {
+    let mut land = canal();
+    let side = land.side as i64;
+    land.elevations[land.side] = 0.5;
+    for i in 0..1000 {
+        let (column, row) = (
+            2 + i * 617 % 1000 * (side - 5) / 1000,
+            (i * (side - 3) / 1000) | 1,
+        );
+        let (a, b) = (cell(column, row), cell(column + 1, row));
+        land.culverts.push(Culvert { a, b });
+    }
+    let terrain = land.terrain().unwrap();
+
+    let start = Instant::now();
+    let culverts = terrain.culverts().unwrap();
+    let listed = start.elapsed();
+    println!("one long pit: culverts in {listed:.1?}");
+    assert!(listed < Duration::from_secs(2));
+    for culvert in culverts {
+        let pit = culvert.intake.unwrap().pit.unwrap();
+        assert_eq!((pit.depth, pit.spill), (0.5, cell(0, 1)));
+    }
+}
