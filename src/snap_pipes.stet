@@ -43,9 +43,10 @@ fn nearest_pipe(
     for column in max(point.column - reach, 0)..min(point.column + reach + 1, grid.columns) {
       cell = Cell { column, row }
       index = grid.index_of(cell)
+      if not is_stream(grid, counts, min_area, index) { continue }
+
       outlet = grid.neighbor(index, :pipe)
       if outlet == index or flow.receiver(grid, index) != outlet { continue }
-      if not is_stream(grid, counts, min_area, index) { continue }
       if F64(squared_distance(point, cell)) > most_cells * most_cells { continue }
 
       square = Square.to_line(point, cell, grid.cell_at(outlet))
