@@ -206,9 +206,11 @@ Proved, for every grid, and however its culverts lie:
   another in the list flows into it. The call is refused exactly if the area or the length isn't zero or more.
   Measuring a stream's `length` is only tested.
 - **Snapping.** `catchment_near` moves a point to the nearest stream cell on the map, and in a tie to the
-  one that drains least. That cell is within the radius, the distance is the one reported, and the
-  catchment is that cell's. If the point is in the grid, and the area and radius are zero or more, the call is
-  refused only if no stream is within the radius.
+  one that drains least, unless a pipe whose inlet is a stream cell within the radius passes strictly nearer.
+  Then it moves to the inlet of the nearest such pipe, with the ties above. Either way, the cell is within the
+  radius, the distance is the one reported, and the catchment is that cell's. If the point is in the grid, and the
+  area and radius are zero or more, the call is refused only if no stream is within the radius. The formula for
+  the distance to a pipe's line is only tested.
 - **The mark.** A catchment or a stream is never called complete if water comes to it from a cell that
   touches the edge or a gap, and `reaches_edge` and `reaches_gap` are set exactly if that's so. A stream has
   the same mark as the catchment of its last cell above the junction. `may_take_overflow` is only tested,
@@ -218,7 +220,7 @@ Proved, for every grid, and however its culverts lie:
   catchment, which includes all of the point's.
 - **Culverts.** The list has your culverts in your order, each with two ends that no other shares. One is dry
   exactly if neither end drains straight to the other. Otherwise its inlet is the end that does, with the area
-  and coverage of that cell's catchment. Its direct area is that of just the cells whose water enters it before
+  and coverage of that cell's catchment, and its pit as above. Its direct area is that of just the cells whose water enters it before
   any other culvert, and its `next` is the first that the water enters after it. Its area is its direct area plus
   the areas of those that have it as their `next`. Where the ends move and how far, which culverts are refused,
   and that the higher end always drains through the pipe, are only tested.

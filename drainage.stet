@@ -256,7 +256,7 @@ export fn Terrain.catchment_near(self, point: Cell, min_area: F64, radius: F64) 
       and radius >= 0.0
       and has_stream_within(@grid, @counts, min_area, point, radius))
   claim if succeeds {
-    result.0.is_to_nearest(@grid, @counts, min_area, point, radius)
+    result.0.is_to_best(@grid, @flow, @counts, min_area, point, radius)
   }
 
   claim if succeeds { identical(result.1, @catchment_at(result.0.to)) }

@@ -154,7 +154,11 @@ pub fn Grid.lay_pipe(edit self, a: Int, b: Int) {
   @piped_blocks[b / block_size] = true
 }
 
-pub fn Grid.has_pipes(self) -> Bool { not @other_ends.is_empty() }
+pub fn Grid.has_pipes(self) -> Bool {
+  claim result or every index: Int { step(self, index, :pipe) == index }
+
+  not @other_ends.is_empty()
+}
 
 // Takes off the map each gap that's joined to the margin, even by a corner.
 fn remove_open_gaps(edit kinds: [Kind], stride: Int) {

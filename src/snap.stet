@@ -1,9 +1,9 @@
 // Moves a point onto the nearest stream.
 
-part snap_pipes, proofs/snap
+part snap_pipes, proofs/snap, proofs/snap_pipes
 
 import ./flood { Flow }
-import ./grid { Cell, Grid, index_at, rounding, squared_distance }
+import ./grid { Cell, Grid, index_at, rounding, squared_distance, step }
 import ./streams { drains_enough, is_stream }
 
 // Where a point was moved. If it stayed where it was, the cells are the same.
@@ -78,6 +78,12 @@ fn reach_of(grid: Grid, radius: F64) -> Int {
 
 // A move to a cell that's within the radius, or misses it only by rounding.
 pub fn Snap.within(grid: Grid, from: Cell, to: Cell, radius: F64) -> Snap {
+  claim result.from == from and result.to == to
+  claim if radius >= 0.0 {
+    result.distance <= radius
+      and result.distance == min(float_separation(from, to).sqrt() * grid.cell_size, radius)
+  }
+
   distance = F64(squared_distance(from, to)).sqrt() * grid.cell_size
   Snap { from, to, distance: min(distance, radius) }
 }
@@ -144,9 +150,8 @@ pub spec fn has_stream_within(
   }
 }
 
-// The point moved to a stream within the radius, by the distance that's given, and no stream cell
-// on the whole map was a better choice.
-pub spec fn Snap.is_to_nearest(
+// The point moved to a stream within the radius, by the distance that's given.
+spec fn Snap.is_to_stream(
   self,
   grid: Grid,
   counts: [u32],
@@ -160,11 +165,22 @@ pub spec fn Snap.is_to_nearest(
     and is_within(grid, point, radius, @to)
     and @distance <= radius
     and @distance == min(float_separation(point, @to).sqrt() * grid.cell_size, radius)
-    and every other: Cell {
-      if grid.contains(other) and drains_enough(grid, counts, min_area, index_at(grid, other)) {
-        is_no_worse(grid, counts, point, @to, other)
-      }
+}
+
+// It did, and no stream cell on the whole map was a better choice.
+spec fn Snap.is_to_nearest(
+  self,
+  grid: Grid,
+  counts: [u32],
+  min_area: F64,
+  point: Cell,
+  radius: F64,
+) -> Bool {
+  @is_to_stream(grid, counts, min_area, point, radius) and every other: Cell {
+    if grid.contains(other) and drains_enough(grid, counts, min_area, index_at(grid, other)) {
+      is_no_worse(grid, counts, point, @to, other)
     }
+  }
 }
 
 // This has its own figure for rounding, so that it checks the code's.
