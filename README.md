@@ -218,12 +218,13 @@ Proved, for every grid, and however its culverts lie:
 - **Pits.** A pit is reported exactly if the point is under water, with that point's depth. Its spill is the
   first dry, surveyed cell that the point's water comes to, and its area and coverage are those of that cell's
   catchment, which includes all of the point's.
-- **Culverts.** The list has your culverts in your order, each with two ends that no other shares. One is dry
-  exactly if neither end drains straight to the other. Otherwise its inlet is the end that does, with the area
-  and coverage of that cell's catchment, and its pit as above. Its direct area is that of just the cells whose water enters it before
-  any other culvert, and its `next` is the first that the water enters after it. Its area is its direct area plus
-  the areas of those that have it as their `next`. Where the ends move and how far, which culverts are refused,
-  and that the higher end always drains through the pipe, are only tested.
+- **Culverts.** An end that's given on surveyed ground can get to where it moved by steps that never climb. The
+  list has your culverts in your order, each with two ends that no other shares. One is dry exactly if neither end
+  drains straight to the other. Otherwise its inlet is the end that does, with the area, coverage and pit of that
+  cell's catchment. Its direct area is that of just the cells whose water enters it before any other culvert, and
+  its `next` is the first that the water enters after it. Its area is its direct area plus the areas of those that
+  have it as their `next`. Which cell an end takes and how far that is, which culverts are refused, and that the
+  higher end always drains through the pipe, are only tested.
 
 Areas and distances there are floats, so they're right up to rounding. NOTES.md says how much of it
 `min_area`, `min_length` and `radius` allow for.

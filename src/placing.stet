@@ -1,6 +1,6 @@
 // Checks the culverts that the caller gives, and moves each end onto low ground.
 
-import ./grid { Cell, Direction, Grid, squared_distance }
+import ./grid { Cell, Direction, Grid, Kind, index_at, squared_distance }
 import ./snap { Snap }
 import ./territories
 
@@ -45,6 +45,7 @@ fn name_end(culvert: Size, end: Cell) -> Text {
 pub fn place(grid: Grid, culverts: [Culvert], radius: F64) -> (List<Placement>, Leeway)
     fails CulvertError {
   claim if succeeds { radius >= 0.0 and are_placed_from(result.0, culverts) }
+  claim if succeeds { never_climb(result.0, grid) }
 
   if not (radius >= 0.0) { fail :bad_radius }
 
@@ -61,6 +62,7 @@ pub fn place(grid: Grid, culverts: [Culvert], radius: F64) -> (List<Placement>, 
   var is_open = List.filled(grid.size(), false)
   for at, end in ends {
     invariant moves.size == at and every k, move in moves { move.from == ends[k] }
+    invariant every move in moves { never_climbs(move, grid) }
 
     culvert = at / 2
     if not grid.contains(end) { fail :outside_grid(culvert, end) }
@@ -69,6 +71,11 @@ pub fn place(grid: Grid, culverts: [Culvert], radius: F64) -> (List<Placement>, 
     reached = reach_from(grid, grid.index_of(end), shares[end], edit is_open)
     choices = reached.filter(index => grid.kinds[index] == :surveyed)
     to = choices.min_by(index => rank(grid, end, index)) else fail :no_surveyed_cell(culvert, end)
+    prove if grid.kinds[index_at(grid, end)] == :surveyed {
+      is_descent(reached, grid.kinds, grid.ground, grid.columns, index_at(grid, end))
+        and reached.has(to)
+    }
+
     moves.push(Snap.within(grid, end, grid.cell_at(to), radius))
 
     // Any ground that it reached with no elevation could turn out to be lower.
@@ -124,21 +131,64 @@ pub spec fn are_placed_from(placements: [Placement], culverts: [Culvert]) -> Boo
   }
 }
 
+// Each end that was given on surveyed ground can get to where it moved without climbing.
+pub spec fn never_climb(placements: [Placement], grid: Grid) -> Bool {
+  every ends in placements { never_climbs(ends.a, grid) and never_climbs(ends.b, grid) }
+}
+
+spec fn never_climbs(move: Snap, grid: Grid) -> Bool {
+  (start, end) = (index_at(grid, move.from), index_at(grid, move.to))
+  if grid.kinds.get(start) == Kind.surveyed {
+    leads_down(grid.kinds, grid.ground, grid.columns, start, end)
+  }
+}
+
+spec fn leads_down(kinds: [Kind], ground: [F32], columns: Int, start: Int, end: Int) -> Bool {
+  any reached: List<u32> {
+    is_descent(reached, kinds, ground, columns, start) and any index in reached { index == end }
+  }
+}
+
+// The first index is `start`, and each other is one step from an earlier one.
+spec fn is_descent(reached: [u32], kinds: [Kind], ground: [F32], columns: Int, start: Int) -> Bool {
+  reached.size > 0 and reached[0] == start and every k in 1..reached.size {
+    any j in 0..k { is_step_down(kinds, ground, columns, reached[j], reached[k]) }
+  }
+}
+
+// A step from a surveyed cell to one of the eight around it, which is no higher.
+spec fn is_step_down(kinds: [Kind], ground: [F32], columns: Int, from: Int, to: Int) -> Bool {
+  kinds.get(from) == Kind.surveyed
+    and ground.get(from) is some(top)
+    and ground.get(to) is some(foot)
+    and foot <= top
+    and any way: Direction { to == from + way.rows * (columns + 2) + way.columns }
+}
+
 // The cells of its territory that an end can get to from `start` without climbing. It goes no
 // further than the first step onto missing data. One that's given on missing data has no height to
 // keep below, so it can get to them all. `is_open` is scratch space, which is all false before and
 // after.
 fn reach_from(grid: Grid, start: Int, territory: [u32], edit is_open: [Bool]) -> List<u32> {
+  claim if grid.kinds.get(start) == Kind.surveyed {
+    is_descent(result, grid.kinds, grid.ground, grid.columns, start)
+  }
+
   if grid.kinds[start] != :surveyed { return copy territory }
 
   for index in territory { is_open[index] = index != start }
 
   var reached: List<u32> = [u32(start)], done = 0
   while reached.get(done) is some(index) {
+    invariant is_descent(reached, grid.kinds, grid.ground, grid.columns, start)
+
     done += 1
     if grid.kinds[index] != :surveyed { continue }
 
     for way in Direction.all[..Int(Direction.pipe)] {
+      invariant is_descent(reached, grid.kinds, grid.ground, grid.columns, start)
+      invariant 0 < done <= reached.size and reached[done - 1] == index
+
       neighbor = grid.neighbor(index, way)
       if is_open[neighbor] and grid.ground[neighbor] <= grid.ground[index] {
         is_open[neighbor] = false
