@@ -180,13 +180,13 @@ fn reach_from(grid: Grid, start: Int, territory: [u32], edit is_open: [Bool]) ->
 
   var reached: List<u32> = [u32(start)], done = 0
   while reached.get(done) is some(index) {
+    // The prover finds this itself, but it's why an end never climbs.
     invariant is_descent(reached, grid.kinds, grid.ground, grid.columns, start)
 
     done += 1
     if grid.kinds[index] != :surveyed { continue }
 
     for way in Direction.all[..Int(Direction.pipe)] {
-      invariant is_descent(reached, grid.kinds, grid.ground, grid.columns, start)
       invariant 0 < done <= reached.size and reached[done - 1] == index
 
       neighbor = grid.neighbor(index, way)

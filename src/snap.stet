@@ -36,7 +36,6 @@ fn to_stream(grid: Grid, counts: [u32], min_area: F64, point: Cell, radius: F64)
       square <= float_separation(point, other)
     }
   } by {
-    separation_fits(grid, point, other)
     floats_keep_order(separation(point, to), separation(point, other))
   }
 
@@ -57,12 +56,10 @@ fn to_stream(grid: Grid, counts: [u32], min_area: F64, point: Cell, radius: F64)
     if grid.contains(other) and drains_enough(grid, counts, min_area, index_at(grid, other)) {
       is_no_worse(grid, counts, point, to, other)
     }
-  } by {
-    cases is_in_square(point, reach, other)
   }
 
   // The code's distance is the one that the claim gives.
-  prove square == float_separation(point, to) by { separation_fits(grid, point, to) }
+  prove square == float_separation(point, to)
 
   Snap.within(grid, point, to, radius)
 }

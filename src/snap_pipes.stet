@@ -31,7 +31,6 @@ pub fn to_stream_or_inlet(
   (inlet, square) = nearest_pipe(grid, flow, counts, min_area, point, radius) else return moved
   proof nearest_pipe_decides(grid, counts, point, inlet, moved.to)
   if square.is_less_than(Square { top: squared_distance(point, moved.to), bottom: 1 }) {
-    proof separation_fits(grid, point, inlet)
     Snap.within(grid, point, inlet, radius)
   } else {
     moved

@@ -43,12 +43,6 @@ proof fn pipes_keep_order(grid: Grid, counts: [u32], point: Cell, a: Cell, b: Ce
       and is_no_worse_pipe(grid, counts, point, b, c) {
     is_no_worse_pipe(grid, counts, point, a, c)
   }
-
-  fractions_keep_order(
-    pipe_separation(grid, point, a),
-    pipe_separation(grid, point, b),
-    pipe_separation(grid, point, c),
-  )
 }
 
 // Comparing the nearest pipe with the nearest stream cell settles it for all the others.
