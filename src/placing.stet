@@ -1,5 +1,7 @@
 // Checks the culverts that the caller gives, and moves each end onto low ground.
 
+part proofs/placing
+
 import ./grid { Cell, Direction, Grid, Kind, index_at, squared_distance }
 import ./snap { Snap }
 import ./territories
@@ -87,6 +89,47 @@ pub fn place(grid: Grid, culverts: [Culvert], radius: F64) -> (List<Placement>, 
   (placements, Leeway.of(grid, placements, loose, shares))
 }
 
+// The cells of its territory that an end can get to from `start` without climbing. It goes no
+// further than the first step onto missing data. One that's given on missing data has no height to
+// keep below, so it can get to them all. `is_open` is scratch space, which is all false before and
+// after.
+fn reach_from(grid: Grid, start: Int, territory: [u32], edit is_open: [Bool]) -> List<u32> {
+  claim if grid.kinds.get(start) == Kind.surveyed {
+    is_descent(result, grid.kinds, grid.ground, grid.columns, start)
+  }
+
+  if grid.kinds[start] != :surveyed { return copy territory }
+
+  for index in territory { is_open[index] = index != start }
+
+  var reached: List<u32> = [u32(start)], done = 0
+  while reached.get(done) is some(index) {
+    // The prover finds this itself, but it's why an end never climbs.
+    invariant is_descent(reached, grid.kinds, grid.ground, grid.columns, start)
+
+    done += 1
+    if grid.kinds[index] != :surveyed { continue }
+
+    for way in Direction.all[..Int(Direction.pipe)] {
+      invariant 0 < done <= reached.size and reached[done - 1] == index
+
+      neighbor = grid.neighbor(index, way)
+      if is_open[neighbor] and grid.ground[neighbor] <= grid.ground[index] {
+        is_open[neighbor] = false
+        reached.push(u32(neighbor))
+      }
+    }
+  }
+
+  for index in territory { is_open[index] = false }
+  reached
+}
+
+// An end takes the lowest of its choices. Ties go to the nearest, and then to the first.
+fn rank(grid: Grid, end: Cell, index: Int) -> (F32, Int, Int) {
+  (grid.ground[index], squared_distance(end, grid.cell_at(index)), index)
+}
+
 // `loose` has each end that could move, by the cell where it was given.
 fn Leeway.of(
   grid: Grid,
@@ -134,74 +177,4 @@ pub spec fn are_placed_from(placements: [Placement], culverts: [Culvert]) -> Boo
 // Each end that was given on surveyed ground can get to where it moved without climbing.
 pub spec fn never_climb(placements: [Placement], grid: Grid) -> Bool {
   every ends in placements { never_climbs(ends.a, grid) and never_climbs(ends.b, grid) }
-}
-
-spec fn never_climbs(move: Snap, grid: Grid) -> Bool {
-  (start, end) = (index_at(grid, move.from), index_at(grid, move.to))
-  if grid.kinds.get(start) == Kind.surveyed {
-    leads_down(grid.kinds, grid.ground, grid.columns, start, end)
-  }
-}
-
-spec fn leads_down(kinds: [Kind], ground: [F32], columns: Int, start: Int, end: Int) -> Bool {
-  any reached: List<u32> {
-    is_descent(reached, kinds, ground, columns, start) and any index in reached { index == end }
-  }
-}
-
-// The first index is `start`, and each other is one step from an earlier one.
-spec fn is_descent(reached: [u32], kinds: [Kind], ground: [F32], columns: Int, start: Int) -> Bool {
-  reached.size > 0 and reached[0] == start and every k in 1..reached.size {
-    any j in 0..k { is_step_down(kinds, ground, columns, reached[j], reached[k]) }
-  }
-}
-
-// A step from a surveyed cell to one of the eight around it, which is no higher.
-spec fn is_step_down(kinds: [Kind], ground: [F32], columns: Int, from: Int, to: Int) -> Bool {
-  kinds.get(from) == Kind.surveyed
-    and ground.get(from) is some(top)
-    and ground.get(to) is some(foot)
-    and foot <= top
-    and any way: Direction { to == from + way.rows * (columns + 2) + way.columns }
-}
-
-// The cells of its territory that an end can get to from `start` without climbing. It goes no
-// further than the first step onto missing data. One that's given on missing data has no height to
-// keep below, so it can get to them all. `is_open` is scratch space, which is all false before and
-// after.
-fn reach_from(grid: Grid, start: Int, territory: [u32], edit is_open: [Bool]) -> List<u32> {
-  claim if grid.kinds.get(start) == Kind.surveyed {
-    is_descent(result, grid.kinds, grid.ground, grid.columns, start)
-  }
-
-  if grid.kinds[start] != :surveyed { return copy territory }
-
-  for index in territory { is_open[index] = index != start }
-
-  var reached: List<u32> = [u32(start)], done = 0
-  while reached.get(done) is some(index) {
-    // The prover finds this itself, but it's why an end never climbs.
-    invariant is_descent(reached, grid.kinds, grid.ground, grid.columns, start)
-
-    done += 1
-    if grid.kinds[index] != :surveyed { continue }
-
-    for way in Direction.all[..Int(Direction.pipe)] {
-      invariant 0 < done <= reached.size and reached[done - 1] == index
-
-      neighbor = grid.neighbor(index, way)
-      if is_open[neighbor] and grid.ground[neighbor] <= grid.ground[index] {
-        is_open[neighbor] = false
-        reached.push(u32(neighbor))
-      }
-    }
-  }
-
-  for index in territory { is_open[index] = false }
-  reached
-}
-
-// An end takes the lowest of its choices. Ties go to the nearest, and then to the first.
-fn rank(grid: Grid, end: Cell, index: Int) -> (F32, Int, Int) {
-  (grid.ground[index], squared_distance(end, grid.cell_at(index)), index)
 }
