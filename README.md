@@ -183,8 +183,10 @@ for culvert in terrain.culverts()? {
 On one core, a grid of 2,000 by 2,000 takes a second or two, and 5,000 by 5,000 takes 10 to 20 seconds and
 about 30 bytes a cell. Pure noise of that size takes about 40 seconds. A catchment that covers the whole of
 the larger grid takes about a second. A thousand culverts with a radius of two cells add up to a tenth to the
-time, and their list takes under half a second, and 4 more bytes a cell while it's made. The larger grid's
-streams take about half a second, or 4 to 10 seconds if every cell is a stream, with or without a least length.
+time, or up to a quarter with an infinite one. Their list takes under half a second, and 4 more bytes a cell while
+it's made. The larger grid's streams take about half a second, or 4 to 10 seconds if every cell is a stream, with
+or without a least length. A snap searches its whole radius, and does that twice if there are culverts and the
+point isn't on a stream, so one with an infinite radius takes about a tenth of a second there.
 
 ## What's proved, and what's tested
 Proved, for every grid, and however its culverts lie:
@@ -239,6 +241,9 @@ Tested, on drawn and generated land, with and without culverts:
   more cells on about one grid in 4,000, in pits with equal heights.)
 - Filled heights, areas, boundaries, streams, snaps, pits, the moves of culverts' ends and their list agree
   with plain versions, such as following a drop from each cell.
+- A culvert that isn't dry may take overflow whenever a wider survey moves one of its ends, and one with surveyed
+  ground all round its ends adds no such marks. A point that a stream is drawn through snaps to such a stream.
+- A million cells are ready within 10 seconds with an infinite radius, for several layouts of up to 50,000 culverts.
 - Lengths agree with measuring each step, and rounding doesn't build up over 200,000 steps. The short streams
   that stay are just those on a long one's flow path.
 - Streams and snaps are the same at decimal cell sizes from 0.000001 to 999.
