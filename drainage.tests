@@ -1,17 +1,7 @@
 import sim
 import ./src/outline { Corner }
-import ./src/surveys { Landscape, Survey }
-
-// Cells are 10 a side, so each has an area of 100.
-fn terrain_of(survey: Survey) -> Terrain {
-  Survey { columns, rows, elevations, pipes } = survey
-  if pipes.is_empty() { return Terrain.new(columns, rows, 10.0, elevations, none) }
-  culverts = pipes.map(((a, b)) => Culvert { a, b })
-  Terrain.with_culverts(columns, rows, 10.0, elevations, none, culverts, 0.0)
-}
-
-fn drawn(picture: Str) -> Terrain { terrain_of(surveys.drawn(picture)) }
-fn at(column: Int, row: Int) -> Cell { Cell { column, row } }
+import ./src/surveys { Landscape, Survey, at }
+import ./tests/terrains { drawn, terrain_of }
 
 test "filled elevations are in the caller's layout, and missing ones stay missing" {
   filled = drawn("""
@@ -56,11 +46,9 @@ test "two creeks meet and carry on as one stream" {
 // For each cell on the map, the cells whose water passes through it.
 fn plain_catchments(terrain: Terrain, survey: Survey) -> Map<Cell, List<Cell>> {
   var catchments = Map<Cell, List<Cell>>()
-  for row in 0..survey.rows {
-    for column in 0..survey.columns {
-      path = terrain.flow_path(at(column, row)) catch :off_map(_) { continue }
-      for cell in path { catchments.get_or_insert(cell, []).push(at(column, row)) }
-    }
+  for start in survey.cells() {
+    path = terrain.flow_path(start) catch :off_map(_) { continue }
+    for cell in path { catchments.get_or_insert(cell, []).push(start) }
   }
 
   catchments
@@ -134,16 +122,12 @@ fn crossings(ring: [Corner], cell: Cell) -> Int {
   count
 }
 
-fn Survey.has_elevation(self, column: Int, row: Int) -> Bool {
-  0 <= column < @columns and 0 <= row < @rows and not @elevations[row * @columns + column].is_nan()
-}
-
 test "a catchment is exactly the land that drains to its cell" (landscape: Landscape, seed: Int) {
   survey = surveys.generated(landscape, seed, 10).bare_and_piped(seed)
   terrain = terrain_of(survey)
   for outlet, cells in plain_catchments(terrain, survey) {
     catchment = terrain.catchment_at(outlet)
-    gap_count = cells.count(cell => not survey.has_elevation(cell.column, cell.row))
+    gap_count = cells.count(cell => not survey.is_surveyed(cell))
     expect catchment.outlet == outlet and catchment.area == 100.0 * F64(cells.size)
     expect catchment.gap_area == 100.0 * F64(gap_count)
 
@@ -152,11 +136,9 @@ test "a catchment is exactly the land that drains to its cell" (landscape: Lands
     expect ([first.outline] + first.holes).sum(ring => crossings(ring, outlet)) % 2 == 1
 
     rings = catchment.boundary.pieces.flat_map(piece => [piece.outline] + piece.holes)
-    for row in 0..survey.rows {
-      for column in 0..survey.columns {
-        is_inside = rings.sum(ring => crossings(ring, at(column, row))) % 2 == 1
-        expect is_inside == cells.has(at(column, row))
-      }
+    for cell in survey.cells() {
+      is_inside = rings.sum(ring => crossings(ring, cell)) % 2 == 1
+      expect is_inside == cells.has(cell)
     }
   }
 }
@@ -167,7 +149,7 @@ test "a catchment that touches the unknown is marked" (landscape: Landscape, see
   for outlet, cells in plain_catchments(terrain, survey) {
     touches_unknown = cells.any(cell => {
       [-1, 0, 1].any(
-        x => [-1, 0, 1].any(y => not survey.has_elevation(cell.column + x, cell.row + y))
+        x => [-1, 0, 1].any(y => not survey.is_surveyed(at(cell.column + x, cell.row + y)))
       )
     })
 
@@ -188,18 +170,17 @@ test "a complete catchment gains no land when ground beyond the data holds back 
     """
   catchment = drawn(picture).catchment_at(at(2, 3))
   expect catchment.coverage == :complete
-  expect drawn("{picture}\n99999").catchment_at(at(2, 3)).area == catchment.area
+  expect drawn("{picture}/99999").catchment_at(at(2, 3)).area == catchment.area
 }
 
 test "a catchment is marked if a tie between heights could let in land from beyond the data" {
-  (rows, point, area, wider_area) = each(
+  (picture, point, area, wider_area) = each(
     ("99199/92229/92399/99929", at(2, 1), 100.0, 1700.0),
     ("9199/9439/5929/9499/9999", at(1, 1), 100.0, 2100.0),
     ("91993/92293/92393/99929", at(2, 1), 200.0, 1400.0),
   )
-  picture = rows.replace("/", "\n")
-  wall = "9".repeat(picture.lines()[0].size)
-  expect drawn("{wall}\n{picture}").catchment_at(at(point.column, point.row + 1)).area == wider_area
+  wall = "9".repeat(surveys.drawn(picture).columns)
+  expect drawn("{wall}/{picture}").catchment_at(at(point.column, point.row + 1)).area == wider_area
 
   catchment = drawn(picture).catchment_at(point)
   expect catchment.area == area
@@ -207,11 +188,11 @@ test "a catchment is marked if a tie between heights could let in land from beyo
 }
 
 test "a dry valley that's ringed by lower land is complete, and has no pit" {
-  catchment = drawn("0000000\n0999990\n0976790\n0975790\n0993990\n0000000").catchment_at(at(3, 3))
+  catchment = drawn("0000000/0999990/0976790/0975790/0993990/0000000").catchment_at(at(3, 3))
   expect catchment.area == 400.0 and catchment.coverage == :complete and catchment.pit is none
 }
 
-const pond = """
+const level_pond = """
   0000000
   0999990
   0966690
@@ -223,20 +204,20 @@ const pond = """
 const pond_pit = Pit { depth: 3.0, spill: at(3, 4), area: 700.0, coverage: :complete }
 
 test "a point in a pond keeps its own catchment, and is told what the pond takes" {
-  terrain = drawn(pond)
+  terrain = drawn(level_pond)
   catchment = terrain.catchment_at(at(2, 3))
   expect catchment.area == 200.0 and catchment.coverage == :complete and catchment.pit == pond_pit
   expect terrain.catchment_at(each(at(3, 4), at(2, 2))).pit is none
 }
 
 test "after a snap, the pit is that of the cell that the point moved to" {
-  (moved, catchment) = drawn(pond).catchment_near(at(3, 2), 500.0, 10.0)
+  (moved, catchment) = drawn(level_pond).catchment_near(at(3, 2), 500.0, 10.0)
   expect moved == Snap { from: at(3, 2), to: at(3, 3), distance: 10.0 }
   expect catchment.area == 600.0 and catchment.pit == pond_pit
 }
 
 test "a gap in a pond puts its spill in doubt, and isn't under water itself" {
-  terrain = drawn(pond.replace("666", "6.6"))
+  terrain = drawn(level_pond.replace("666", "6.6"))
   coverage = terrain.catchment_at(at(3, 4)).coverage
   expect coverage is :possibly_incomplete(_)
   expect terrain.catchment_at(at(2, 3)).pit == Pit { ..pond_pit, coverage }
@@ -412,7 +393,7 @@ test "a cell that drains exactly the least area is a stream, though 0.7 * 0.7 ro
 
 test "the unit of length changes no stream and no snap" (landscape: Landscape, seed: Int) {
   survey = surveys.generated(landscape, seed, 14)
-  in_cells = Terrain.new(survey.columns, survey.rows, 1.0, survey.elevations, none)
+  in_cells = terrain_of(survey, cell_size: 1.0)
   (min_cells, reach) = (Sim.below(12), Sim.below(7))
 
   // Each number is the nearest float to a decimal, as it would be if someone had typed it.
@@ -421,7 +402,7 @@ test "the unit of length changes no stream and no snap" (landscape: Landscape, s
   min_area = F64(min_cells * digits * digits) / (scale * scale)
   radius = F64(reach * digits) / scale
 
-  terrain = Terrain.new(survey.columns, survey.rows, cell_size, survey.elevations, none)
+  terrain = terrain_of(survey, cell_size: cell_size)
   expect terrain.streams(min_area).map(stream => stream.cells)
     == in_cells.streams(F64(min_cells)).map(stream => stream.cells)
 

@@ -1,6 +1,6 @@
 import random
 import ./grid { Cell }
-import ./surveys { Landscape, Survey }
+import ./surveys { Landscape, Survey, pipe, shifted }
 
 fn doubts_at(picture: Str, column: Int, row: Int) -> Doubts {
   grid = surveys.drawn(picture).grid()
@@ -79,27 +79,19 @@ test "so is a far outlet of that flat, which only drains cells near to it" {
 
 test "a lake could drown a pipe, and send water by a steeper way" {
   // Water from the west edge drops from the 7 through the pipe, and passes the valley below it by.
-  survey = Survey {
-    ..surveys.drawn("0000000\nzzzzzz0\n9874210\nzzzzzz0\n0000000"),
-    pipes: [(Cell { column: 2, row: 2 }, Cell { column: 5, row: 2 })],
-  }
-
+  survey = surveys.drawn("0000000/zzzzzz0/9874210/zzzzzz0/0000000", [pipe((2, 2), (5, 2))])
   grid = survey.grid()
   valley = grid.index_of(Cell { column: 3, row: 2 })
   expect find(grid, Flow.new(grid))[valley] == Doubts { may_take_overflow: true }
 
   // Here a lake's only way out is in the west, and its water climbs to the 7 by that valley.
   wider = surveys.dammed(survey, Cell { column: -1, row: 2 }).grid()
-  expect fed_from_beyond(grid, wider)[same_place(grid, wider, valley)]
+  expect fed_from_beyond(grid, wider)[wider_index(grid, wider, valley)]
 }
 
 test "a pipe between cells that are side by side keeps their place among equal ways down" {
   // From the 9 on the south edge, north-west comes before north-east, with the pipe or without it.
-  survey = Survey {
-    ..surveys.drawn("0000000\n0zz1zz0\n0z2z2z0\n0z3z3z0\n0zz9zz0"),
-    pipes: [(Cell { column: 3, row: 4 }, Cell { column: 2, row: 3 })],
-  }
-
+  survey = surveys.drawn("0000000/0zz1zz0/0z2z2z0/0z3z3z0/0zz9zz0", [pipe((3, 4), (2, 3))])
   grid = survey.grid()
   expect not find(grid, Flow.new(grid))[grid.index_of(Cell { column: 4, row: 3 })].may_take_overflow
 }
@@ -321,10 +313,9 @@ test "on hills in whole meters, ties mark at most half of what would be complete
 fn plain_catchments(grid: Grid, flow: Flow, margin: Int) -> List<List<Cell>> {
   var catchments = List.filled(grid.size(), List<Cell>())
   for start in 0..grid.size() {
-    cell = grid.cell_at(start)
     var index = start
     while grid.is_on_map(index) {
-      catchments[index].push(Cell { column: cell.column - margin, row: cell.row - margin })
+      catchments[index].push(shifted(grid.cell_at(start), -margin))
       index = flow.receiver(grid, index)
     }
   }
@@ -350,7 +341,7 @@ fn expect_complete_catchments_hold(landscape: Landscape, seed: Int) {
     drowns_a_pipe = flow.order.any(index => {
       flow.directions[index] == :pipe
         and not flow.is_flat(grid, index)
-        and wider_flow.levels[same_place(grid, wider, flow.receiver(grid, index))]
+        and wider_flow.levels[wider_index(grid, wider, flow.receiver(grid, index))]
           >= flow.levels[index]
     })
 
@@ -362,17 +353,15 @@ fn expect_complete_catchments_hold(landscape: Landscape, seed: Int) {
 
       var below = Int(index)
       while flow.levels[below] == flow.levels[index] { below = flow.receiver(grid, below) }
-      is_awash = wider_flow.levels[same_place(grid, wider, below)] >= flow.levels[index]
+      is_awash = wider_flow.levels[wider_index(grid, wider, below)] >= flow.levels[index]
       if is_awash and has_equal_heights { continue }
-      expect wider_catchments[same_place(grid, wider, index)] == catchments[index]
+      expect wider_catchments[wider_index(grid, wider, index)] == catchments[index]
     }
   }
 }
 
-fn same_place(grid: Grid, wider: Grid, index: Int) -> Int {
-  cell = grid.cell_at(index)
-  margin = (wider.columns - grid.columns) / 2
-  wider.index_of(Cell { column: cell.column + margin, row: cell.row + margin })
+fn wider_index(grid: Grid, wider: Grid, index: Int) -> Int {
+  wider.index_of(shifted(grid.cell_at(index), (wider.columns - grid.columns) / 2))
 }
 
 test "more survey leaves a complete catchment with the same cells" (
@@ -390,7 +379,7 @@ test "a lake that rises exactly to a terrace leaves the catchments above it alon
 fn fed_from_beyond(grid: Grid, wider: Grid) -> List<Bool> {
   var is_fed = List.filled(wider.size(), true)
   for index, kind in grid.kinds {
-    if kind == :surveyed { is_fed[same_place(grid, wider, index)] = false }
+    if kind == :surveyed { is_fed[wider_index(grid, wider, index)] = false }
   }
 
   flow = Flow.new(wider)
@@ -409,7 +398,7 @@ fn expect_no_land_from_beyond(survey: Survey, seed: Int) {
   complete = flow.order.filter(index => doubts[index].coverage() == :complete)
   for wider in surveys.widened(survey, seed).map(each => each.grid()) {
     is_fed = fed_from_beyond(grid, wider)
-    missed = complete.filter(index => is_fed[same_place(grid, wider, index)])
+    missed = complete.filter(index => is_fed[wider_index(grid, wider, index)])
     expect missed.map(index => grid.cell_at(index)) == []
   }
 }
@@ -443,7 +432,7 @@ test "nor does one beside a terrace, or a pit with equal passes or outlets" {
   other_outlet_in_doubt = "51371/03353/13064/33764/56245"
   spill_in_doubt = "99999/96259/99449/93180/99999"
   rows = each(terrace, equal_passes, other_outlet_in_doubt, spill_in_doubt)
-  expect_no_land_from_beyond(surveys.drawn(rows.replace("/", "\n")), 0)
+  expect_no_land_from_beyond(surveys.drawn(rows), 0)
 }
 
 test "nor does one where all heights differ, but two slopes round to the same" {

@@ -1,10 +1,11 @@
 import random
 import ./grid { Cell }
-import ./surveys { Landscape, Survey }
+import ./placing { Culvert }
+import ./surveys { Landscape, Survey, pipe }
 
 // Draws the way that water leaves each cell, with an o for a pipe.
-fn arrows(picture: Str, pipes: [(Cell, Cell)] = []) -> Text {
-  grid = Survey { ..surveys.drawn(picture), pipes }.grid()
+fn arrows(picture: Str, pipes: [Culvert] = []) -> Text {
+  grid = surveys.drawn(picture, pipes).grid()
   flow = Flow.new(grid)
   marks = "→↓←↑↘↙↖↗o".char_list()
   var lines = List<Text>()
@@ -60,8 +61,8 @@ test "water from every cell leaves the map, and never climbs" (landscape: Landsc
 }
 
 test "water takes the steepest way, and a diagonal is longer" {
-  expect arrows("999\n995\n994").lines()[1] == "←→↓"
-  expect arrows("999\n995\n993").lines()[1] == "←↘↓"
+  expect arrows("999/995/994").lines()[1] == "←→↓"
+  expect arrows("999/995/993").lines()[1] == "←↘↓"
 }
 
 test "a flat lake bed drains by the shortest way to its outlet" {
@@ -113,8 +114,8 @@ test "water crosses each dead flat by a shortest way" (landscape: Landscape, see
   survey = surveys.generated(landscape, seed, 24).bare_and_piped(seed)
   unfilled = survey.grid()
   levels = plain_levels(unfilled)
-  elevations = List.filled_by(survey.elevations.size, i => {
-    level = levels[unfilled.index_of(Cell { column: i % survey.columns, row: i / survey.columns })]
+  elevations = survey.cells().map(cell => {
+    level = levels[unfilled.index_of(cell)]
     if level.is_finite() { level } else { F32.nan() }
   })
 
@@ -294,18 +295,14 @@ test "each cell counts the drops that pass through it" (landscape: Landscape, se
   expect flow.accumulate(grid) == drops
 }
 
-fn pipe_in_row_1(from: Int, to: Int) -> (Cell, Cell) {
-  (Cell { column: from, row: 1 }, Cell { column: to, row: 1 })
-}
-
 test "the higher end drains through its pipe, however steep another way is" {
-  expect arrows("99999\n08997\n99999", [pipe_in_row_1(1, 4)]).lines()[1] == "←o←→→"
+  expect arrows("99999/08997/99999", [pipe((1, 1), (4, 1))]).lines()[1] == "←o←→→"
 }
 
 test "on a flat, a pipe is as long as the line between its ends" {
-  picture = "99999999\n55559995\n99999999"
-  expect arrows(picture, [pipe_in_row_1(3, 7)]).lines()[1].starts_with("←←←←")
-  expect arrows(picture.replace("59995", "55995"), [pipe_in_row_1(4, 7)])
+  picture = "99999999/55559995/99999999"
+  expect arrows(picture, [pipe((3, 1), (7, 1))]).lines()[1].starts_with("←←←←")
+  expect arrows(picture.replace("59995", "55995"), [pipe((4, 1), (7, 1))])
     .lines()[1]
     .starts_with("←←←←o")
 }

@@ -82,9 +82,8 @@ test "an end that's given on surveyed ground never has to climb to get where it 
 ) {
   survey = surveys.generated(landscape, seed, 12).piped(seed)
   grid = survey.grid()
-  culverts = survey.pipes.map(((a, b)) => Culvert { a, b })
   for radius in [F64(Sim.below(60)), F64.infinity()] {
-    for move in place(grid, culverts, radius).0.flat_map(ends => [ends.a, ends.b]) {
+    for move in place(grid, survey.pipes, radius).0.flat_map(ends => [ends.a, ends.b]) {
       expect below(grid, move.from, surveyed_cells(grid)).has(move.to)
     }
   }

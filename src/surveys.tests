@@ -2,22 +2,45 @@
 
 import random
 import ./grid { Cell, Grid }
+import ./placing { Culvert }
 
-pub data Survey { columns: Size, rows: Size, elevations: List<F32>, pipes: List<(Cell, Cell)> = [] }
+pub data Survey { columns: Size, rows: Size, elevations: List<F32>, pipes: List<Culvert> = [] }
+
+pub fn at(column: Int, row: Int) -> Cell { Cell { column, row } }
+
+pub fn pipe(a: (Int, Int), b: (Int, Int)) -> Culvert {
+  Culvert { a: at(a.0, a.1), b: at(b.0, b.1) }
+}
+
+// Where a cell is once `margin` cells have been added all round its survey.
+pub fn shifted(cell: Cell, margin: Int) -> Cell { at(cell.column + margin, cell.row + margin) }
 
 // Reads a picture with a character for each cell. Elevations run from 0 to 9 and then from a to z,
-// and a dot is missing data.
-pub fn drawn(picture: Str) -> Survey {
-  lines = picture.lines()
+// and a dot is missing data. A slash or the end of a line ends a row.
+pub fn drawn(picture: Str, pipes: [Culvert] = []) -> Survey {
+  rows = picture.lines().flat_map(line => line.split('/').list())
   var elevations = List<F32>()
-  for line in lines {
-    for mark in line.bytes {
+  for row in rows {
+    for mark in row.bytes {
       elevations.push(if mark.to_digit(36) is some(height) { F32(height) } else { F32.nan() })
     }
   }
 
-  Survey { columns: lines[0].size, rows: lines.size, elevations }
+  Survey { columns: rows[0].size, rows: rows.size, elevations, pipes }
 }
+
+// Row by row, with those that have no data.
+pub fn Survey.cells(self) -> List<Cell> {
+  List.filled_by(@elevations.size, i => at(i % @columns, i / @columns))
+}
+
+// This is NaN for missing data, and for a cell outside the survey.
+pub fn Survey.elevation(self, cell: Cell) -> F32 {
+  is_inside = 0 <= cell.column < @columns and 0 <= cell.row < @rows
+  if is_inside { @elevations[cell.row * @columns + cell.column] } else { F32.nan() }
+}
+
+pub fn Survey.is_surveyed(self, cell: Cell) -> Bool { not @elevation(cell).is_nan() }
 
 // Rough ground is full of pits, and terraced ground is full of flats and ties.
 pub type Landscape = rough | hills | terraces | two_levels
@@ -75,16 +98,15 @@ pub fn walled(seed: Int) -> Survey {
 // The same land, with a few pipes or many. They lie anyhow: about half are short, and some of those
 // join cells that are side by side.
 pub fn Survey.piped(self, seed: Int) -> Survey {
-  var rng = random.new(~seed), pipes = List<(Cell, Cell)>()
-  var free = List.filled_by(@elevations.size, i => Cell { column: i % @columns, row: i / @columns })
-  free.retain(cell => not @elevations[cell.row * @columns + cell.column].is_nan())
+  var rng = random.new(~seed), pipes = List<Culvert>()
+  var free = @cells().filter(cell => @is_surveyed(cell))
   rng.shuffle(edit free)
   for _ in 0..=rng.below(2 << rng.below(4)) {
     a = free.pop() else break
     reach = if rng.chance(0.5) { 2 } else { @columns + @rows }
-    at = free.find_where(b => max((a.column - b.column).abs(), (a.row - b.row).abs()) <= reach)
+    near = free.find_where(b => max((a.column - b.column).abs(), (a.row - b.row).abs()) <= reach)
       else continue
-    pipes.push((a, free.remove(at)))
+    pipes.push(Culvert { a, b: free.remove(near) })
   }
 
   Survey { ..self, pipes }
@@ -97,7 +119,7 @@ pub fn Survey.bare_and_piped(self, seed: Int) -> Survey {
 
 pub fn Survey.grid(self) -> Grid {
   var grid = Grid.new(@columns, @rows, 10.0, @elevations, none)
-  for (a, b) in @pipes { grid.lay_pipe(grid.index_of(a), grid.index_of(b)) }
+  for Culvert { a, b } in @pipes { grid.lay_pipe(grid.index_of(a), grid.index_of(b)) }
   grid
 }
 
@@ -109,8 +131,7 @@ pub fn extended(survey: Survey, margin: Int, seed: Int) -> Survey {
   wall_share = rng.float().sqrt()
   for row in -margin..survey.rows + margin {
     for column in -margin..survey.columns + margin {
-      is_inside = 0 <= row < survey.rows and 0 <= column < survey.columns
-      given = if is_inside { survey.elevations[row * survey.columns + column] } else { F32.nan() }
+      given = survey.elevation(at(column, row))
       if not given.is_nan() {
         elevations.push(given)
       } else if rng.chance(wall_share) {
@@ -121,21 +142,19 @@ pub fn extended(survey: Survey, margin: Int, seed: Int) -> Survey {
     }
   }
 
+  with_margin(survey, margin, elevations)
+}
+
+fn with_margin(survey: Survey, margin: Int, take elevations: List<F32>) -> Survey {
   Survey {
     columns: survey.columns + 2 * margin,
     rows: survey.rows + 2 * margin,
     elevations,
-    pipes: shifted(survey.pipes, margin),
+    pipes: survey.pipes.map(ends => Culvert {
+      a: shifted(ends.a, margin),
+      b: shifted(ends.b, margin),
+    }),
   }
-}
-
-fn shifted(pipes: [(Cell, Cell)], margin: Int) -> List<(Cell, Cell)> {
-  pipes.map(
-    ((a, b)) => (
-      Cell { column: a.column + margin, row: a.row + margin },
-      Cell { column: b.column + margin, row: b.row + margin },
-    )
-  )
 }
 
 // Adds a wall all round, and fills the missing data up to it. The whole survey is then one lake,
@@ -144,19 +163,13 @@ pub fn dammed(survey: Survey, notch: Cell) -> Survey {
   var elevations = List<F32>()
   for row in -1..=survey.rows {
     for column in -1..=survey.columns {
-      is_inside = 0 <= row < survey.rows and 0 <= column < survey.columns
-      given = if is_inside { survey.elevations[row * survey.columns + column] } else { F32.nan() }
-      added: F32 = if notch == Cell { column, row } { -1000.0 } else { 1000.0 }
+      given = survey.elevation(at(column, row))
+      added: F32 = if notch == at(column, row) { -1000.0 } else { 1000.0 }
       elevations.push(if given.is_nan() { added } else { given })
     }
   }
 
-  Survey {
-    columns: survey.columns + 2,
-    rows: survey.rows + 2,
-    elevations,
-    pipes: shifted(survey.pipes, 1),
-  }
+  with_margin(survey, 1, elevations)
 }
 
 // Several wider surveys of the same land. A notch is beside three cells, so each cell on the edge
@@ -164,13 +177,11 @@ pub fn dammed(survey: Survey, notch: Cell) -> Survey {
 pub fn widened(survey: Survey, seed: Int) -> List<Survey> {
   var wider_surveys = List.filled_by(4, attempt => extended(survey, 2, seed +% attempt))
   for column in 0..=survey.columns by 3 {
-    for row in [-1, Int(survey.rows)] { wider_surveys.push(dammed(survey, Cell { column, row })) }
+    for row in [-1, Int(survey.rows)] { wider_surveys.push(dammed(survey, at(column, row))) }
   }
 
   for row in 0..=survey.rows by 3 {
-    for column in [-1, Int(survey.columns)] {
-      wider_surveys.push(dammed(survey, Cell { column, row }))
-    }
+    for column in [-1, Int(survey.columns)] { wider_surveys.push(dammed(survey, at(column, row))) }
   }
 
   wider_surveys

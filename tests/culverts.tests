@@ -9,30 +9,12 @@ import /src/outline { Corner, Piece }
 import /src/pit { Pit }
 import /src/placing { Culvert }
 import /src/snap { Snap }
-import /src/surveys { Landscape, Survey }
+import /src/surveys { Landscape, at, pipe }
+import ./terrains { drawn, terrain_of }
 
 const pond = "0000000/0999990/0965690/0954560/0999990/0993990/0000000"
 const hollows = "00000000000/09999099990/09659094390/09899099790/00000000000"
 const divide = "88888888888/89999999998/12345965432/89999999998/88888888888"
-
-fn at(column: Int, row: Int) -> Cell { Cell { column, row } }
-fn pipe(a: (Int, Int), b: (Int, Int)) -> Culvert { Culvert { a: at(a.0, a.1), b: at(b.0, b.1) } }
-
-fn terrain_of(survey: Survey, culverts: [Culvert], radius: F64 = 0.0) -> Terrain {
-  Terrain.with_culverts(
-    survey.columns,
-    survey.rows,
-    10.0,
-    survey.elevations,
-    none,
-    culverts,
-    radius,
-  )
-}
-
-fn drawn(rows: Str, culverts: [Culvert], radius: F64 = 0.0) -> Terrain {
-  terrain_of(surveys.drawn(rows.replace("/", "\n")), culverts, radius)
-}
 
 fn rectangle(left: Int, top: Int, right: Int, bottom: Int) -> Piece {
   corners: List<(Int, Int)> = [
@@ -52,7 +34,7 @@ test "a culvert drains a pond, whichever end is given first" {
   expect drawn(pond, []).catchment_at(at(3, 5)).area == 400.0
 
   terrain = drawn(pond, [each(pipe((3, 3), (3, 5)), pipe((3, 5), (3, 3)))])
-  expect terrain.filled_elevations() == surveys.drawn(pond.replace("/", "\n")).elevations
+  expect terrain.filled_elevations() == surveys.drawn(pond).elevations
   expect terrain.flow_path(at(3, 2)) == [at(3, 2), at(3, 3), at(3, 5), at(3, 6)]
   expect terrain.culverts()[0].intake == Intake {
     inlet: at(3, 3),
@@ -265,16 +247,19 @@ test "bad culverts are refused, with the first that's at fault" {
 
 test "with no culverts, the terrain is the same" (landscape: Landscape, seed: Int) {
   survey = surveys.generated(landscape, seed, 12)
-  plain = Terrain.new(survey.columns, survey.rows, 10.0, survey.elevations, none)
-  expect terrain_of(survey, [], F64(Sim.below(40))).streams(0.0) == plain.streams(0.0)
+  (plain, radius) = (terrain_of(survey), F64(Sim.below(40)))
+  piped =
+    Terrain.with_culverts(survey.columns, survey.rows, 10.0, survey.elevations, none, [], radius)
+  expect piped.streams(0.0) == plain.streams(0.0)
   expect plain.culverts().is_empty()
 }
 
 test "the list agrees with following a drop from each cell" (landscape: Landscape, seed: Int) {
   survey = surveys.generated(landscape, seed, 12).piped(seed)
-  terrain = terrain_of(survey, survey.pipes.map(((a, b)) => Culvert { a, b }), F64(Sim.below(30)))
+  terrain = terrain_of(survey, F64(Sim.below(30)))
   reports = terrain.culverts()
-  expect reports.map(report => (report.ends.a.from, report.ends.b.from)) == survey.pipes
+  expect reports.map(report => Culvert { a: report.ends.a.from, b: report.ends.b.from })
+    == survey.pipes
 
   var steps = Map<(Cell, Cell), Size>(), intakes = Map<Size, Intake>()
   for position, report in reports {
@@ -282,11 +267,8 @@ test "the list agrees with following a drop from each cell" (landscape: Landscap
     steps[(report.ends.b.to, report.ends.a.to)] = position
   }
 
-  for i in 0..survey.elevations.size {
-    path = terrain.flow_path(at(i % survey.columns, i / survey.columns)) catch :off_map(_) {
-      continue
-    }
-
+  for start in survey.cells() {
+    path = terrain.flow_path(start) catch :off_map(_) { continue }
     var last: Size? = none
     for k in 1..path.size {
       position = steps.get((path[k - 1], path[k])) else continue

@@ -1,25 +1,11 @@
 // The lengths of streams, and leaving out the short ones, as a caller sees them.
 
 import sim
-import /drainage { Terrain }
-import /src/grid { Cell }
-import /src/placing { Culvert }
 import /src/streams { Stream }
-import /src/surveys { Landscape, Survey }
+import /src/surveys { Landscape, Survey, at, pipe }
+import ./terrains { drawn, terrain_of }
 
 const fork = "...9..../98765432"
-
-fn at(column: Int, row: Int) -> Cell { Cell { column, row } }
-
-fn terrain_of(survey: Survey, cell_size: F64 = 10.0) -> Terrain {
-  Survey { columns, rows, elevations, pipes } = survey
-  culverts = pipes.map(((a, b)) => Culvert { a, b })
-  Terrain.with_culverts(columns, rows, cell_size, elevations, none, culverts, 0.0)
-}
-
-fn drawn(rows: Str, pipes: [(Cell, Cell)] = [], cell_size: F64 = 10.0) -> Terrain {
-  terrain_of(Survey { ..surveys.drawn(rows.replace("/", "\n")), pipes }, cell_size)
-}
 
 test "a stream's length includes the step to its junction" {
   [side, upper, trunk] = drawn(fork).streams(0.0) else panic("there should be three streams")
@@ -41,7 +27,7 @@ test "a diagonal step is as long as the diagonal" {
 }
 
 test "a step through a culvert is the straight line between its ends" {
-  terrain = drawn("5..../...../...../...../...21", [(at(0, 0), at(3, 4))])
+  terrain = drawn("5..../...../...../...../...21", [pipe((0, 0), (3, 4))])
   [stream] = terrain.streams(0.0) else panic("there should be one stream")
   expect stream.cells == [at(0, 0), at(3, 4), at(4, 4)] and stream.length == 60.0
 }
@@ -61,7 +47,8 @@ test "rounding doesn't build up along a stream that zigzags for 200,000 steps" {
 
 test "lengths agree with measuring each step" (landscape: Landscape, seed: Int) {
   cell_size = F64(1 + Sim.below(999)) / 100.0
-  terrain = terrain_of(surveys.generated(landscape, seed, 14).bare_and_piped(seed), cell_size)
+  terrain =
+    terrain_of(surveys.generated(landscape, seed, 14).bare_and_piped(seed), cell_size: cell_size)
   for stream in terrain.streams(cell_size * cell_size * F64(Sim.below(8))) {
     var length = 0.0, last = stream.cells[0]
     for cell in stream.cells {
@@ -105,7 +92,7 @@ test "a stream of just the least length stays, though 3 * 0.7 rounds down" {
   (terrain, met, missed) = each(
     (drawn("5"), 0.0, 0.001),
     (drawn("3../.2./..1"), 28.28, 28.29),
-    (drawn("5..../...../...../...../...21", [(at(0, 0), at(3, 4))]), 60.0, 61.0),
+    (drawn("5..../...../...../...../...21", [pipe((0, 0), (3, 4))]), 60.0, 61.0),
     (drawn("4321", cell_size: 0.7), 2.1, 2.1001),
     (drawn("21"), 10.0 * (1.0 + 0.9e-12), 10.0 * (1.0 + 1.1e-12)),
   )

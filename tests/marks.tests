@@ -2,39 +2,11 @@
 // nothing of how it's found.
 
 import random
-import /drainage { Terrain }
 import /src/doubts { Coverage, Doubts }
 import /src/grid { Cell, squared_distance }
 import /src/placing { Culvert }
-import /src/surveys { Landscape, Survey }
-
-fn terrain_of(survey: Survey, radius: F64) -> Terrain {
-  culverts = survey.pipes.map(((a, b)) => Culvert { a, b })
-  Terrain.with_culverts(
-    survey.columns,
-    survey.rows,
-    10.0,
-    survey.elevations,
-    none,
-    culverts,
-    radius,
-  )
-}
-
-fn cells_of(survey: Survey) -> List<Cell> {
-  List.filled_by(survey.elevations.size, i => Cell {
-    column: i % survey.columns,
-    row: i / survey.columns,
-  })
-}
-
-fn moved(cell: Cell, by: Int) -> Cell { Cell { column: cell.column + by, row: cell.row + by } }
-
-fn is_surveyed(survey: Survey, cell: Cell) -> Bool {
-  0 <= cell.column < survey.columns
-    and 0 <= cell.row < survey.rows
-    and not survey.elevations[cell.row * survey.columns + cell.column].is_nan()
-}
+import /src/surveys { Landscape, Survey, at, shifted }
+import ./terrains { terrain_of }
 
 fn may_take_overflow(coverage: Coverage) -> Bool {
   coverage is :possibly_incomplete(Doubts { may_take_overflow: true, .. })
@@ -42,23 +14,23 @@ fn may_take_overflow(coverage: Coverage) -> Bool {
 
 fn expect_marks_hold(survey: Survey, radius: F64, seed: Int) {
   terrain = terrain_of(survey, radius) catch :no_surveyed_cell(_, _) { return }
-  complete = cells_of(survey).filter(cell => {
-    is_surveyed(survey, cell) and terrain.catchment_at(cell).coverage == :complete
+  complete = survey.cells().filter(cell => {
+    survey.is_surveyed(cell) and terrain.catchment_at(cell).coverage == :complete
   })
 
   for wider in surveys.widened(survey, seed) {
     (later, margin) = (terrain_of(wider, radius), (wider.columns - survey.columns) / 2)
     var fed = Set<Cell>()
-    for start in cells_of(wider).filter(cell => not is_surveyed(survey, moved(cell, -margin))) {
+    for start in wider.cells().filter(cell => not survey.is_surveyed(shifted(cell, -margin))) {
       fed.extend(later.flow_path(start))
     }
 
-    expect complete.filter(cell => fed.has(moved(cell, margin))) == []
+    expect complete.filter(cell => fed.has(shifted(cell, margin))) == []
 
     reports = later.culverts()
-    for at, report in terrain.culverts() {
-      (then, now) = (reports[at].ends, report.ends)
-      stays = then.a.to == moved(now.a.to, margin) and then.b.to == moved(now.b.to, margin)
+    for position, report in terrain.culverts() {
+      (then, now) = (reports[position].ends, report.ends)
+      stays = then.a.to == shifted(now.a.to, margin) and then.b.to == shifted(now.b.to, margin)
       if report.intake is some(water) { expect stays or may_take_overflow(water.coverage) }
     }
   }
@@ -68,9 +40,9 @@ fn expect_marks_hold(survey: Survey, radius: F64, seed: Int) {
 fn with_culverts(survey: Survey, seed: Int) -> Survey {
   var rng = random.new(seed), piped = survey.piped(seed)
   if rng.chance(0.5) { piped.pipes.truncate(1) }
-  for (end, _) in piped.pipes {
+  for Culvert { a, .. } in piped.pipes {
     if rng.chance(0.2) {
-      piped.elevations[end.row * piped.columns + end.column] = F32.nan()
+      piped.elevations[a.row * piped.columns + a.column] = F32.nan()
     }
   }
 
@@ -99,16 +71,16 @@ test "culverts with surveyed ground all round their ends mark no more than ones 
   var survey = surveys.generated(landscape, seed, 16).piped(seed)
   reach = each(1, 2)
   around = List
-    .filled_by(25, i => Cell { column: i % 5 - 2, row: i / 5 - 2 })
-    .filter(step => squared_distance(step, Cell { column: 0, row: 0 }) <= reach * reach)
-  survey.pipes = survey.pipes.filter(((a, b)) => [a, b].all(end => around.all(step => {
-    is_surveyed(survey, Cell { column: end.column + step.column, row: end.row + step.row })
+    .filled_by(25, i => at(i % 5 - 2, i / 5 - 2))
+    .filter(step => squared_distance(step, at(0, 0)) <= reach * reach)
+  survey.pipes = survey.pipes.filter(ends => [ends.a, ends.b].all(end => around.all(step => {
+    survey.is_surveyed(at(end.column + step.column, end.row + step.row))
   })))
 
   terrain = terrain_of(survey, 10.0 * F64(reach))
-  pipes = terrain.culverts().map(report => (report.ends.a.to, report.ends.b.to))
+  pipes = terrain.culverts().map(report => Culvert { a: report.ends.a.to, b: report.ends.b.to })
   fixed = terrain_of(Survey { ..survey, pipes }, 0.0)
-  for cell in cells_of(survey).filter(cell => is_surveyed(survey, cell)) {
+  for cell in survey.cells().filter(cell => survey.is_surveyed(cell)) {
     expect terrain.catchment_at(cell).coverage == fixed.catchment_at(cell).coverage
   }
 }
