@@ -350,7 +350,7 @@ test "a point snaps to the nearest of the listed streams and culverts" (
 }
 
 // This is the harm alone: the map draws a stream through the point, and the snap goes elsewhere.
-test "a point that the streams are drawn through snaps to one of those" (
+test "a point that a stream is drawn through snaps to such a stream" (
   landscape: Landscape,
   seed: Int,
 ) {

@@ -64,7 +64,7 @@ test "each outlet of a flat that reaches the edge is in doubt" {
   expect doubts_at(picture, 3, 4) == Doubts { may_take_overflow: true }
 }
 
-test "so is a far outlet of that flat, which only drains cells near to it" {
+test "a far outlet of a flat that reaches the edge is in doubt, though it only drains cells near it" {
   picture = """
     0055500000000
     0z555zzzzzzz0
@@ -268,7 +268,7 @@ test "the overflow mark is just where a plain search puts it" (landscape: Landsc
   expect_plain_overflows(landscape, seed)
 }
 
-test "so it is where a short pipe ties with another way down" {
+test "the overflow mark agrees with a plain search where a short pipe ties with another way down" {
   expect_plain_overflows(:hills, -11)
 }
 
@@ -410,14 +410,19 @@ test "a complete catchment takes in no land from beyond the data" (
   expect_no_land_from_beyond(surveys.generated(landscape, seed, 16), seed)
 }
 
-test "nor does one among walls, in whole meters" (seed: Int) {
+test "a complete catchment among walls, in whole meters, takes in no land from beyond the data" (
+  seed: Int,
+) {
   var rng = random.new(seed)
   for _ in 0..10 {
     expect_no_land_from_beyond(surveys.walled(rng.below(1 << 40)), seed)
   }
 }
 
-test "nor does one among pipes" (landscape: Landscape, seed: Int) {
+test "a complete catchment among pipes takes in no land from beyond the data" (
+  landscape: Landscape,
+  seed: Int,
+) {
   var rng = random.new(seed)
   expect_no_land_from_beyond(surveys.generated(landscape, seed, 16).piped(seed), seed)
   for _ in 0..10 {
@@ -426,7 +431,7 @@ test "nor does one among pipes" (landscape: Landscape, seed: Int) {
 }
 
 // Generated land seldom has these.
-test "nor does one beside a terrace, or a pit with equal passes or outlets" {
+test "no unsurveyed land gets into a complete catchment by a terrace, or equal passes or outlets" {
   terrace = "99999/15119/91149/01199/90139/99999"
   equal_passes = "9990999/9499309/9906009/9995029/9999999"
   other_outlet_in_doubt = "51371/03353/13064/33764/56245"
@@ -435,8 +440,9 @@ test "nor does one beside a terrace, or a pit with equal passes or outlets" {
   expect_no_land_from_beyond(surveys.drawn(rows), 0)
 }
 
-test "nor does one where all heights differ, but two slopes round to the same" {
-  // The flood takes the steps from the 5 to b and to c as equal, while falling water prefers b.
+test "no unsurveyed land gets into a complete catchment where two slopes round to the same" {
+  // All the heights differ. But the flood takes the steps from the 5 to b and to c as equal, while
+  // falling water prefers b.
   var survey = surveys.drawn("""
     8880888
     8zz5zz8

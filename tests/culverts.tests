@@ -189,7 +189,7 @@ test "a culvert may take overflow if a wider survey could move one of its ends" 
   expect intake?.area == 100.0 and intake?.coverage == overflow
 }
 
-test "so may land that isn't below the pipe" {
+test "land that isn't below a pipe may take overflow if a wider survey could move an end" {
   rows = "96957/94029/88269/80798/40209"
   expect drawn("14078/{rows}", [pipe((2, 1), (1, 3))], 10.0).catchment_at(at(2, 3)).area == 1300.0
 
@@ -198,7 +198,7 @@ test "so may land that isn't below the pipe" {
 }
 
 // Generated land seldom has these two.
-test "so may a surveyed cell that an end could get to by way of new ground" {
+test "a surveyed cell may take overflow if an end could get to it by way of new ground" {
   rows = "675900098/884100099/093000000/000000000"
   wider = drawn("659999999/{rows}", [pipe((0, 1), (8, 1))], 30.0)
   expect wider.flow_path(at(8, 0))[..3] == [at(8, 0), at(8, 1), at(2, 3)]
@@ -207,7 +207,7 @@ test "so may a surveyed cell that an end could get to by way of new ground" {
   expect drawn(rows, [pipe((0, 0), (8, 0))], 30.0).catchment_at(at(2, 2)).coverage == overflow
 }
 
-test "and a higher one, where an end that's given on missing data could stop" {
+test "a higher cell may take overflow if an end that's given on missing data could stop there" {
   rows = "00.000040/074622987/093669950/069.86990/069999990/069998690/900000000"
   culverts = [pipe((3, 3), (2, 0))]
   expect drawn(rows.replace("9.8", "988"), culverts, 40.0).culverts()[0].ends.a.to == at(5, 1)

@@ -119,7 +119,7 @@ fn a_plateau_with_a_thousand_long_culverts() {
 }
 
 #[test]
-fn the_canal_with_a_thousand_short_ones() {
+fn a_canal_with_a_thousand_short_culverts() {
     exercise("canal with culverts", with_culverts(canal(), 6));
 }
 
