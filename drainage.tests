@@ -192,6 +192,13 @@ test "a dry valley that's ringed by lower land is complete, and has no pit" {
   expect catchment.area == 400.0 and catchment.coverage == :complete and catchment.pit is none
 }
 
+test "a point on a dead-level lake bed drains less than the lake, and has no pit" {
+  terrain = drawn("000000000/099999990/095555590/095555590/095555590/099949990/000000000")
+  (bed, outlet) = (terrain.catchment_at(at(2, 3)), terrain.catchment_at(at(4, 5)))
+  expect bed.area == 100.0 and bed.coverage == :complete and bed.pit is none
+  expect outlet.area == 1600.0 and outlet.coverage == :complete
+}
+
 const level_pond = """
   0000000
   0999990
@@ -295,6 +302,26 @@ test "a point that can't be snapped is refused" {
   expect terrain.catchment_near(at(2, 3), 400.0, each(-1.0, F64.nan())) fails :bad_radius
   expect terrain.catchment_near(at(2, 3), each(-1.0, F64.nan()), 10.0) fails :bad_min_area
   expect terrain.catchment_near(at(Int.min_value(), 3), 400.0, 10.0) fails :outside_grid(_)
+}
+
+test "a snap is refused for its point before its area, and for that before its radius" {
+  expect drawn("21").catchment_near(at(5, 0), -1.0, -1.0) fails :outside_grid(Cell {
+    column: 5,
+    row: 0,
+  })
+
+  expect drawn("21").catchment_near(at(0, 0), -1.0, -1.0) fails :bad_min_area
+}
+
+test "a river with no data along its bed isn't a stream, if that reaches the edge" {
+  surveyed = drawn("99799/99699/99599/99499")
+  [river] = surveyed.streams(500.0) else panic("there should be one stream")
+  expect river.cells.has(at(2, 2)) and surveyed.catchment_at(at(2, 2)).area == 900.0
+
+  terrain = drawn("99.99/99.99/99.99/99.99")
+  expect terrain.streams(500.0).is_empty()
+  expect terrain.catchment_near(at(2, 2), 500.0, 100.0) fails :no_stream_nearby
+  expect terrain.catchment_at(at(2, 2)) fails :off_map(_)
 }
 
 // The square of the distance from a point to the line between two cells, by trying each step along

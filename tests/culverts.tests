@@ -80,11 +80,40 @@ test "of two pipes that pass equally near, a point takes the smaller, and then t
   expect terrain.catchment_near(at(1, 3), 0.0, 30.0).0.to == at(column, 1)
 }
 
+const three_corners = "8...5/...../...../...../....2"
+
+test "a point near a diagonal pipe snaps to the inlet, even from beside the outlet" {
+  terrain = drawn(three_corners, [pipe((0, 0), (4, 4))])
+  expect terrain.catchment_near(each(at(2, 0), at(3, 2)), 0.0, 100.0).0.to == at(0, 0)
+  expect terrain.catchment_near(at(4, 3), 0.0, 100.0).0
+    == Snap { from: at(4, 3), to: at(0, 0), distance: 50.0 }
+}
+
+test "a point that's just as near to a stream cell as to a pipe snaps to the cell" {
+  terrain = drawn(three_corners, [pipe((0, 0), (4, 4))])
+  expect terrain.catchment_near(at(3, 1), 0.0, 100.0).0.to == at(4, 0)
+}
+
+test "a snap doesn't see a dry culvert" {
+  terrain = drawn(three_corners.replace("2", "8"), [pipe((0, 0), (4, 4))])
+  expect terrain.culverts()[0].intake is none
+  expect terrain.catchment_near(at(3, 2), 0.0, 100.0).0.to == at(4, 0)
+}
+
 test "the ends move to the lowest ground within the radius" {
   report = drawn(pond, [pipe((2, 3), (2, 5))], 10.0).culverts()[0]
   expect report.ends.a == Snap { from: at(2, 3), to: at(3, 3), distance: 10.0 }
   expect report.ends.b == Snap { from: at(2, 5), to: at(2, 6), distance: 10.0 }
   expect report.intake?.area == 600.0
+}
+
+test "an end takes the lowest ground, then the nearest, and then the first" {
+  (rows, to) = each(
+    ("299999/953999/999999", at(0, 0)),
+    ("399999/953999/999999", at(2, 1)),
+    ("939999/353999/999999", at(1, 0)),
+  )
+  expect drawn(rows, [pipe((1, 1), (5, 1))], 15.0).culverts()[0].ends.a.to == to
 }
 
 const banked_pond =
@@ -97,6 +126,14 @@ test "an end doesn't jump over a bank to lower ground" {
     and (water.inlet, water.area) == (at(3, 3), 600.0)
     and water.coverage == :complete
     and water.pit is none
+}
+
+test "an end that's given on top of a bank can land below it, and leave the pond full" {
+  terrain = drawn(banked_pond, [pipe((3, 4), (6, 5))], 10.0)
+  report = terrain.culverts()[0]
+  expect report.ends.a.to == at(3, 5)
+  expect report.intake?.inlet == at(3, 5) and report.intake?.area == 400.0
+  expect terrain.catchment_at(at(3, 3)).pit?.depth == 2.0
 }
 
 test "an end crosses level ground, but no rise and no missing data, unless it's given on that" {
@@ -125,6 +162,13 @@ test "a pond fills until it spills from a culvert that runs uphill" {
   expect intake?.inlet == at(3, 3) and intake?.area == 900.0
   expect terrain.catchment_at(at(3, 3)).pit
     == Pit { depth: 1.0, spill: at(3, 5), area: 1000.0, coverage: :complete }
+}
+
+test "water that steps between ends that are side by side passes through their culvert" {
+  terrain = drawn("321", [pipe((2, 0), (1, 0))])
+  intake = terrain.culverts()[0].intake else panic("it isn't dry")
+  expect (intake.inlet, intake.area, intake.direct_area) == (at(1, 0), 200.0, 200.0)
+  expect terrain.streams(0.0).map(stream => (stream.length, stream.area)) == [(20.0, 300.0)]
 }
 
 test "a catchment is in two pieces, and a ditch crosses between them" {
@@ -243,6 +287,20 @@ test "bad culverts are refused, with the first that's at fault" {
     column: 3,
     row: 5,
   })
+}
+
+test "a bad grid is refused before a bad radius, and that before a bad culvert" {
+  (elevations, repeated) = (List.filled(4, F32(1.0)), [pipe((0, 0), (0, 0))])
+  expect Terrain.with_culverts(
+    2,
+    2,
+    10.0,
+    elevations[..3],
+    none,
+    repeated,
+    -1.0,
+  ) fails :wrong_count(4, 3)
+  expect Terrain.with_culverts(2, 2, 10.0, elevations, none, repeated, -1.0) fails :bad_radius
 }
 
 test "with no culverts, the terrain is the same" (landscape: Landscape, seed: Int) {

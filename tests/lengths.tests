@@ -80,6 +80,14 @@ test "if every stream is shorter, the list is empty" {
   expect drawn(fork).streams_at_least(0.0, each(41.0, F64.infinity())).is_empty()
 }
 
+test "a long creek is left out if scraps cut it into short streams" {
+  terrain = drawn(".9.9.9.9./987654321")
+  lengths = terrain.streams(0.0).map(stream => stream.length)
+  expect lengths.size == 9 and lengths.max() == 20.0
+  expect terrain.streams_at_least(0.0, 20.0).size == 5
+  expect terrain.streams_at_least(0.0, 30.0).is_empty()
+}
+
 test "a short stream that runs off the map by itself is left out" {
   terrain = drawn("12965432")
   [west, east] = terrain.streams(0.0) else panic("there should be two streams")
