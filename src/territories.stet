@@ -5,7 +5,7 @@
 // again, and each half keeps only the ends that could be nearest to some cell in it.
 
 import ./grid { Cell, Grid, squared_distance }
-import ./snap { radius_in_cells }
+import ./radius { Radius }
 
 // A rectangle of cells, which includes its top left and bottom right corners.
 data Block { first: Cell, last: Cell }
@@ -19,7 +19,7 @@ pub fn share_out(grid: Grid, ends: [Cell], radius: F64) -> Map<Cell, List<u32>> 
     last: Cell { column: grid.columns, row: grid.rows },
   }
 
-  share_block(grid, whole, ends, radius_in_cells(grid, radius), edit territories)
+  share_block(grid, whole, ends, Radius.new(grid, radius), edit territories)
   territories
 }
 
@@ -27,14 +27,14 @@ fn share_block(
   grid: Grid,
   block: Block,
   ends: [Cell],
-  most_cells: F64,
+  radius: Radius,
   edit territories: Map<Cell, List<u32>>,
 ) {
   // If an end is farther than another from all four corners, it's farther from every cell between.
   middle = block.middle()
   favorite = ends.min_by(end => squared_distance(end, middle)) else return
   rivals = ends.filter(end => {
-    is_in_reach(end, block.nearest_to(end), most_cells)
+    radius.reaches(end, block.nearest_to(end))
       and block.corners()
         .any(cell => squared_distance(end, cell) <= squared_distance(favorite, cell))
   })
@@ -44,20 +44,12 @@ fn share_block(
     for row in block.first.row..=block.last.row {
       for column in block.first.column..=block.last.column {
         cell = Cell { column, row }
-        if is_in_reach(owner, cell, most_cells) {
-          territory.push(u32(grid.index_with_margin(cell)))
-        }
+        if radius.reaches(owner, cell) { territory.push(u32(grid.index_with_margin(cell))) }
       }
     }
   } else if block.first != block.last {
-    for half in block.halves() {
-      share_block(grid, half, rivals, most_cells, edit territories)
-    }
+    for half in block.halves() { share_block(grid, half, rivals, radius, edit territories) }
   }
-}
-
-fn is_in_reach(end: Cell, cell: Cell, most_cells: F64) -> Bool {
-  F64(squared_distance(end, cell)) <= most_cells * most_cells
 }
 
 fn Block.middle(self) -> Cell {

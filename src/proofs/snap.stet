@@ -2,6 +2,32 @@
 
 part of snap
 
+// The search leaves out no cell that's within the radius.
+spec fn Search.covers_radius(self, grid: Grid) -> Bool {
+  identical(@radius.cells, @radius.length / grid.cell_size * (1.0 + 1e-12)) and every cell: Cell {
+    if grid.contains(cell) and is_within(grid, @point, @radius.length, cell) {
+      @left <= cell.column < @right and @top <= cell.row < @bottom
+    }
+  }
+}
+
+spec fn is_in_square(point: Cell, reach: Int, cell: Cell) -> Bool {
+  -reach <= cell.column - point.column <= reach and -reach <= cell.row - point.row <= reach
+}
+
+// This is why the nearest stream cell within the radius is the nearest on the whole map.
+proof fn nearer_is_within(grid: Grid, point: Cell, radius: F64, cell: Cell) {
+  require grid.contains(point), grid.contains(cell), is_within(grid, point, radius, cell)
+  claim every other: Cell {
+    if grid.contains(other) and separation(point, other) <= separation(point, cell) {
+      is_within(grid, point, radius, other)
+    }
+  } by {
+    separation_fits(grid, point, cell)
+    floats_keep_order(separation(point, other), separation(point, cell))
+  }
+}
+
 proof fn separation_fits(grid: Grid, a: Cell, b: Cell) {
   require grid.contains(a), grid.contains(b)
   claim 0 <= separation(a, b) < 1 << 63
@@ -27,11 +53,11 @@ proof fn square_holds_circle(grid: Grid, point: Cell, cell: Cell, most_cells: F6
   side_is_reached((cell.row - point.row).abs(), separation(point, cell), most_cells, limit)
 }
 
-proof fn side_is_reached(side: Int, square: Int, most_cells: F64, limit: Int) {
+proof fn side_is_reached(side: Int, squared: Int, most_cells: F64, limit: Int) {
   require 0 <= side <= limit <= 1 << 33,
-    side * side <= square < 1 << 63,
+    side * side <= squared < 1 << 63,
     most_cells >= 0.0,
-    F64(square) <= most_cells * most_cells
+    F64(squared) <= most_cells * most_cells
   claim side <= most_cells.ceil().to_int_clamped(0, limit)
 
   ceiling_reaches(side, most_cells, limit)

@@ -8,8 +8,13 @@ spec fn Fraction.is_under(self, other: Fraction) -> Bool {
   @top * other.bottom < other.top * @bottom
 }
 
-spec fn Square.is_exactly(self, exact: Fraction) -> Bool {
+spec fn SquaredDistance.is_exactly(self, exact: Fraction) -> Bool {
   @top == exact.top and @bottom == exact.bottom
+}
+
+spec fn Pipe.is_measured(self, grid: Grid, counts: [u32], point: Cell) -> Bool {
+  @distance.is_exactly(pipe_separation(grid, point, @inlet))
+    and counts.get(index_at(grid, @inlet)) == @count
 }
 
 spec fn pipe_separation(grid: Grid, point: Cell, inlet: Cell) -> Fraction {
