@@ -8,7 +8,7 @@ import ./src/doubts { Coverage, Doubts, are_thorough, touches_unknown }
 import ./src/flood { Flow, are_counted }
 import ./src/grid { Cell, Grid, GridError, given_at, index_at, is_acceptable, is_land, is_missing }
 import ./src/pit { Pit, is_under_water }
-import ./src/placing { Culvert, CulvertError, Leeway, Placement, are_placed_from, never_climb }
+import ./src/placing { Culvert, CulvertError, Leeway, Placement, are_placed_from, no_end_climbs }
 import ./src/snap { Snap, has_stream_within }
 import ./src/streams { Stream, are_joined, drains_enough, is_drawn }
 import ./src/thinning { is_thinned }
@@ -88,7 +88,7 @@ export fn Terrain.with_culverts(
   }
 
   claim if succeeds { are_placed_from(result.placements, culverts) }
-  claim if succeeds { never_climb(result.placements, result.grid) }
+  claim if succeeds { no_end_climbs(result.placements, result.grid) }
 
   var grid = Grid.new(columns, rows, cell_size, elevations, no_data)
   (placements, leeway) = placing.place(grid, culverts, radius)

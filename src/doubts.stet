@@ -106,7 +106,7 @@ spec fn Doubts.include(self, other: Doubts) -> Bool {
 }
 
 // The doubts about the catchment of each index.
-pub fn find(grid: Grid, flow: Flow, leeway: Leeway = Leeway {}) -> List<Doubts> {
+pub fn find(grid: Grid, flow: Flow, leeway: Leeway) -> List<Doubts> {
   proved require flow.drains(grid)
   claim are_thorough(result, grid, flow)
 

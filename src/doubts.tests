@@ -2,9 +2,12 @@ import random
 import ./grid { Cell }
 import ./surveys { Landscape, Survey, pipe, shifted }
 
+// No pipe can move here. tests/marks.tests has those that can.
+fn doubts_of(grid: Grid, flow: Flow) -> List<Doubts> { find(grid, flow, Leeway {}) }
+
 fn doubts_at(picture: Str, column: Int, row: Int) -> Doubts {
   grid = surveys.drawn(picture).grid()
-  find(grid, Flow.new(grid))[grid.index_of(Cell { column, row })]
+  doubts_of(grid, Flow.new(grid))[grid.index_of(Cell { column, row })]
 }
 
 test "a valley that's ringed by lower land is complete" {
@@ -82,7 +85,7 @@ test "a lake could drown a pipe, and send water by a steeper way" {
   survey = surveys.drawn("0000000/zzzzzz0/9874210/zzzzzz0/0000000", [pipe((2, 2), (5, 2))])
   grid = survey.grid()
   valley = grid.index_of(Cell { column: 3, row: 2 })
-  expect find(grid, Flow.new(grid))[valley] == Doubts { may_take_overflow: true }
+  expect doubts_of(grid, Flow.new(grid))[valley] == Doubts { may_take_overflow: true }
 
   // Here a lake's only way out is in the west, and its water climbs to the 7 by that valley.
   wider = surveys.dammed(survey, Cell { column: -1, row: 2 }).grid()
@@ -93,7 +96,9 @@ test "a pipe between cells that are side by side keeps their place among equal w
   // From the 9 on the south edge, north-west comes before north-east, with the pipe or without it.
   survey = surveys.drawn("0000000/0zz1zz0/0z2z2z0/0z3z3z0/0zz9zz0", [pipe((3, 4), (2, 3))])
   grid = survey.grid()
-  expect not find(grid, Flow.new(grid))[grid.index_of(Cell { column: 4, row: 3 })].may_take_overflow
+  expect not doubts_of(grid, Flow.new(grid))[
+    grid.index_of(Cell { column: 4, row: 3 })
+  ].may_take_overflow
 }
 
 // Two surveyed neighbors whose water first meets missing data at different cells, their `exits`.
@@ -259,7 +264,7 @@ fn expect_plain_overflows(landscape: Landscape, seed: Int) {
   for survey in [surveys.generated(landscape, seed, 12), surveys.walled(seed)] {
     grid = survey.bare_and_piped(seed).grid()
     flow = Flow.new(grid)
-    expect find(grid, flow).map(doubts => doubts.may_take_overflow)
+    expect doubts_of(grid, flow).map(doubts => doubts.may_take_overflow)
       == plain_overflows_with_ties(grid, flow)
   }
 }
@@ -285,7 +290,8 @@ test "nothing is marked for a tie where no two heights are equal" (
 
   grid = Survey { ..survey, elevations: ranks }.grid()
   flow = Flow.new(grid)
-  expect find(grid, flow).map(doubts => doubts.may_take_overflow) == plain_overflows(grid, flow)
+  expect doubts_of(grid, flow).map(doubts => doubts.may_take_overflow)
+    == plain_overflows(grid, flow)
 }
 
 test "on hills in whole meters, ties mark at most half of what would be complete" {
@@ -298,7 +304,7 @@ test "on hills in whole meters, ties mark at most half of what would be complete
     }.grid()
 
     flow = Flow.new(grid)
-    (doubts, overflows) = (find(grid, flow), plain_overflows(grid, flow))
+    (doubts, overflows) = (doubts_of(grid, flow), plain_overflows(grid, flow))
     with_ties += flow.order.count(index => doubts[index] == Doubts {})
     without_ties += flow.order.count(
       index => Doubts { ..doubts[index], may_take_overflow: overflows[index] } == Doubts {}
@@ -331,7 +337,7 @@ fn expect_complete_catchments_hold(landscape: Landscape, seed: Int) {
   survey = surveys.generated(landscape, seed, 20).bare_and_piped(seed)
   grid = survey.grid()
   flow = Flow.new(grid)
-  (catchments, doubts) = (plain_catchments(grid, flow, 0), find(grid, flow))
+  (catchments, doubts) = (plain_catchments(grid, flow, 0), doubts_of(grid, flow))
   known = survey.elevations.filter(elevation => not elevation.is_nan())
   has_equal_heights = Set.of(known.map(elevation => elevation.bits())).size < known.size
 
@@ -394,7 +400,7 @@ fn fed_from_beyond(grid: Grid, wider: Grid) -> List<Bool> {
 fn expect_no_land_from_beyond(survey: Survey, seed: Int) {
   grid = survey.grid()
   flow = Flow.new(grid)
-  doubts = find(grid, flow)
+  doubts = doubts_of(grid, flow)
   complete = flow.order.filter(index => doubts[index].coverage() == :complete)
   for wider in surveys.widened(survey, seed).map(each => each.grid()) {
     is_fed = fed_from_beyond(grid, wider)

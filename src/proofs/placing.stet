@@ -2,7 +2,14 @@
 
 part of placing
 
-spec fn never_climbs(move: Snap, grid: Grid) -> Bool {
+// Each end that was given on surveyed ground can get to where it moved without climbing.
+pub spec fn no_end_climbs(placements: [Placement], grid: Grid) -> Bool {
+  every ends in placements {
+    is_level_or_downhill(ends.a, grid) and is_level_or_downhill(ends.b, grid)
+  }
+}
+
+spec fn is_level_or_downhill(move: Snap, grid: Grid) -> Bool {
   (start, end) = (index_at(grid, move.from), index_at(grid, move.to))
   if grid.kinds.get(start) == Kind.surveyed {
     leads_down(grid.kinds, grid.ground, grid.columns, start, end)
