@@ -4,10 +4,10 @@
 
 import ./src/catchment { Catchment }
 import ./src/culverts { CulvertReport, adds_up, are_laid }
-import ./src/doubts { Coverage, Doubts, are_thorough, touches_unknown }
+import ./src/doubts { Doubts, are_thorough, is_mark_at, touches_unknown }
 import ./src/flood { Flow, are_counted }
 import ./src/grid { Cell, Grid, GridError, given_at, index_at, is_acceptable, is_land, is_missing }
-import ./src/pit { Pit, is_under_water }
+import ./src/pit { Pit, is_pit_at }
 import ./src/placing { Culvert, CulvertError, Leeway, Placement, are_placed_from, no_end_climbs }
 import ./src/snap { Snap, has_stream_within }
 import ./src/streams { Stream, are_joined, drains_enough, is_drawn }
@@ -207,7 +207,9 @@ export fn Terrain.streams(self, min_area: F64) -> List<Stream> fails QueryError 
   }
 
   claim if succeeds {
-    every stream in result { @is_marked(stream.coverage, stream.mouth(@grid)) }
+    every stream in result {
+      is_mark_at(stream.coverage, @grid, @flow, @doubts, stream.mouth(@grid))
+    }
   }
 
   if not (min_area >= 0.0) { fail :bad_min_area }
@@ -236,13 +238,17 @@ export fn Terrain.streams_at_least(self, min_area: F64, min_length: F64) -> List
 export fn Terrain.catchment_at(self, outlet: Cell) -> Catchment fails QueryError {
   claim succeeds == (@grid.contains(outlet) and is_land(@grid, @grid.index_of(outlet)))
   claim if succeeds { result.is_land_above(@grid, @flow, index_at(@grid, outlet)) }
-  claim if succeeds { @is_marked(result.coverage, index_at(@grid, outlet)) }
-  claim if succeeds and result.coverage == :complete { @is_enclosed(@grid.index_of(outlet)) }
-  claim if succeeds { @reports_pit(result.pit, index_at(@grid, outlet)) }
+  claim if succeeds {
+    is_mark_at(result.coverage, @grid, @flow, @doubts, index_at(@grid, outlet))
+  }
+
+  claim if succeeds {
+    is_pit_at(result.pit, @grid, @flow, @doubts, index_at(@grid, outlet))
+  }
 
   index = @index_on_map(outlet)
   report = Pit.at(@grid, @flow, @counts, @doubts, index)
-  proof is_marked_rightly(self, index)
+  proof doubts.is_marked_rightly(@grid, @flow, @doubts, index)
   Catchment.of(@grid, @flow, index, @doubts[index].coverage(), report)
 }
 
@@ -265,8 +271,13 @@ export fn Terrain.catchment_near(self, point: Cell, min_area: F64, radius: F64) 
     result.1.is_land_above(@grid, @flow, index_at(@grid, result.0.to))
   }
 
-  claim if succeeds and result.1.coverage == :complete { @is_enclosed(@grid.index_of(result.0.to)) }
-  claim if succeeds { @reports_pit(result.1.pit, index_at(@grid, result.0.to)) }
+  claim if succeeds {
+    is_mark_at(result.1.coverage, @grid, @flow, @doubts, index_at(@grid, result.0.to))
+  }
+
+  claim if succeeds {
+    is_pit_at(result.1.pit, @grid, @flow, @doubts, index_at(@grid, result.0.to))
+  }
 
   if not @grid.contains(point) { fail :outside_grid(point) }
   if not (min_area >= 0.0) { fail :bad_min_area }
@@ -280,17 +291,7 @@ export fn Terrain.catchment_near(self, point: Cell, min_area: F64, radius: F64) 
 // takes.
 export fn Terrain.culverts(self) -> List<CulvertReport> {
   claim result.size == @placements.size
-  claim every at, report in result { report.is_true_of(@grid, @flow, @placements, at) }
-  claim every report in result {
-    if report.intake is some(water) { @is_marked(water.coverage, index_at(@grid, water.inlet)) }
-  } by {
-    if report.intake is some(water) { is_marked_rightly(self, index_at(@grid, water.inlet)) }
-  }
-
-  claim every report in result {
-    if report.intake is some(water) { @reports_pit(water.pit, index_at(@grid, water.inlet)) }
-  }
-
+  claim every at, report in result { report.is_true_of(@grid, @flow, @doubts, @placements, at) }
   claim every at in 0..result.size { adds_up(@grid, @flow, @placements, at) } by {
     culverts.areas_add_up(@grid, @flow, @placements, at)
   }
@@ -303,33 +304,6 @@ fn Terrain.index_on_map(self, cell: Cell) -> Int fails QueryError {
   index = @grid.index_of(cell)
   if not @grid.is_on_map(index) { fail :off_map(cell) }
   index
-}
-
-// Whether this is the mark for a cell's catchment. Streams and catchments get the same one.
-spec fn Terrain.is_marked(self, coverage: Coverage, outlet: Int) -> Bool {
-  @doubts.get(outlet) is some(own)
-    and coverage == own.coverage()
-    and coverage.is_true_of(@grid, @flow, outlet)
-    and (coverage != :complete or @is_enclosed(outlet))
-}
-
-proof fn is_marked_rightly(terrain: Terrain, outlet: Int) {
-  require is_land(terrain.grid, outlet)
-  claim terrain.is_marked(terrain.doubts[outlet].coverage(), outlet)
-}
-
-// There's a report exactly if the point is under water, and it has the mark of the spill's
-// catchment.
-spec fn Terrain.reports_pit(self, report: Pit?, point: Int) -> Bool {
-  found = report else return not is_under_water(@grid, @flow, point)
-  found.is_true_of(@grid, @flow, point) and @is_marked(found.coverage, index_at(@grid, found.spill))
-}
-
-// No water comes to this cell from one that touches the edge or a gap.
-spec fn Terrain.is_enclosed(self, outlet: Int) -> Bool {
-  every start: Int {
-    if @flow.drains_to(@grid, start, outlet) { not touches_unknown(@grid, start) }
-  }
 }
 
 // Whether a list in the caller's layout has this cell's level, or NaN if it wasn't surveyed.

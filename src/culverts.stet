@@ -2,7 +2,7 @@
 
 part proofs/culverts
 
-import ./doubts { Coverage, Doubts }
+import ./doubts { Coverage, Doubts, are_thorough, is_mark_at, is_marked_rightly }
 import ./flood { Flow, are_counted }
 import ./grid { Cell, Grid, exact_area, index_at, is_land, step }
 import ./pit { Pit, PitFinder, is_pit_at }
@@ -39,16 +39,9 @@ pub fn report(
   proved require flow.drains(grid)
     and are_counted(counts, grid, flow)
     and are_laid(placements, grid)
-  proved require flow.fills_pits(grid) and grid.has_true_gaps()
+  proved require flow.fills_pits(grid) and grid.has_true_gaps() and are_thorough(doubts, grid, flow)
   claim result.size == placements.size
-  claim every at, each in result { each.is_true_of(grid, flow, placements, at) }
-  claim every each in result {
-    if each.intake is some(water) {
-      doubts.get(index_at(grid, water.inlet)) is some(own)
-        and water.coverage == own.coverage()
-        and is_pit_at(water.pit, grid, flow, doubts, index_at(grid, water.inlet))
-    }
-  }
+  claim every at, each in result { each.is_true_of(grid, flow, doubts, placements, at) }
 
   if placements.is_empty() { return [] }
 
@@ -66,6 +59,7 @@ pub fn report(
   var reports = List<CulvertReport>()
   for at, ends in placements {
     intake = inlet_of(grid, flow, ends).map(inlet => {
+      proof is_marked_rightly(grid, flow, doubts, inlet)
       next = firsts[flow.receiver(grid, inlet)]
       Intake {
         inlet: grid.cell_at(inlet),
@@ -100,7 +94,9 @@ fn inlet_pits(
   placements: [Placement],
 ) -> List<Pit?> {
   proved require flow.drains(grid) and flow.fills_pits(grid) and are_counted(counts, grid, flow)
-  proved require grid.has_true_gaps() and are_laid(placements, grid)
+  proved require grid.has_true_gaps()
+    and are_laid(placements, grid)
+    and are_thorough(doubts, grid, flow)
   claim result.size == placements.size
   claim every at, pit in result {
     is_pit_at(pit, grid, flow, doubts, inlet_index(grid, flow, placements[at]))
@@ -211,11 +207,12 @@ spec fn direct_count(grid: Grid, flow: Flow, placements: [Placement], at: Int, e
   range_list(0, end).count(start => first_culvert(grid, flow, placements, start) == at)
 }
 
-// Whether this is the report on culvert `at`, leaving aside its coverage.
+// Whether this is the report on culvert `at`.
 pub spec fn CulvertReport.is_true_of(
   self,
   grid: Grid,
   flow: Flow,
+  doubts: [Doubts],
   placements: [Placement],
   at: Int,
 ) -> Bool {
@@ -227,6 +224,8 @@ pub spec fn CulvertReport.is_true_of(
         and grid.contains(water.inlet)
         and index_at(grid, water.inlet) == inlet
         and identical(water.area, exact_area(grid, flow.drained_count(grid, inlet)))
+        and is_mark_at(water.coverage, grid, flow, doubts, inlet)
+        and is_pit_at(water.pit, grid, flow, doubts, inlet)
         and identical(
           water.direct_area,
           exact_area(grid, direct_count(grid, flow, placements, at, grid.kinds.size)),

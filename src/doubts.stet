@@ -72,7 +72,7 @@ spec fn is_fed_from_gap(grid: Grid, flow: Flow, outlet: Int) -> Bool {
 
 // A catchment is said to reach the edge or a gap exactly if it does, and a mark always has a
 // reason.
-pub spec fn Coverage.is_true_of(self, grid: Grid, flow: Flow, outlet: Int) -> Bool {
+spec fn Coverage.is_true_of(self, grid: Grid, flow: Flow, outlet: Int) -> Bool {
   match self {
     :complete =>
       not is_fed_from_edge(grid, flow, outlet) and not is_fed_from_gap(grid, flow, outlet)
@@ -83,6 +83,27 @@ pub spec fn Coverage.is_true_of(self, grid: Grid, flow: Flow, outlet: Int) -> Bo
 spec fn Doubts.are_true_of(self, grid: Grid, flow: Flow, outlet: Int) -> Bool {
   @reaches_edge == is_fed_from_edge(grid, flow, outlet)
     and @reaches_gap == is_fed_from_gap(grid, flow, outlet)
+}
+
+// Whether this is the mark for a cell's catchment. Streams, culverts and pits get the same one.
+pub spec fn is_mark_at(
+  coverage: Coverage,
+  grid: Grid,
+  flow: Flow,
+  doubts: [Doubts],
+  outlet: Int,
+) -> Bool {
+  doubts.get(outlet) is some(own)
+    and coverage == own.coverage()
+    and coverage.is_true_of(grid, flow, outlet)
+    and (coverage != :complete or is_enclosed(grid, flow, outlet))
+}
+
+// No water comes to this cell from one that touches the edge or a gap.
+spec fn is_enclosed(grid: Grid, flow: Flow, outlet: Int) -> Bool {
+  every start: Int {
+    if flow.drains_to(grid, start, outlet) { not touches_unknown(grid, start) }
+  }
 }
 
 // Each cell has the doubts that are true of its catchment, and passes all that it has downstream.
@@ -232,6 +253,11 @@ fn Doubts.joined(self, other: Doubts) -> Doubts {
     reaches_gap: @reaches_gap or other.reaches_gap,
     may_take_overflow: @may_take_overflow or other.may_take_overflow,
   }
+}
+
+pub proof fn is_marked_rightly(grid: Grid, flow: Flow, doubts: [Doubts], outlet: Int) {
+  require are_thorough(doubts, grid, flow), is_land(grid, outlet)
+  claim is_mark_at(doubts[outlet].coverage(), grid, flow, doubts, outlet)
 }
 
 // The directions leave out none of the cells around one.

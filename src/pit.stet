@@ -2,7 +2,7 @@
 
 part proofs/pit
 
-import ./doubts { Coverage, Doubts }
+import ./doubts { Coverage, Doubts, are_thorough, is_mark_at, is_marked_rightly }
 import ./flood { Flow, are_counted }
 import ./grid { Cell, Grid, Kind, exact_area, index_at, is_land }
 
@@ -28,6 +28,7 @@ pub fn Pit.at(
   known: [u32] = [],
 ) -> Pit? {
   proved require flow.drains(grid) and flow.fills_pits(grid) and are_counted(counts, grid, flow)
+  proved require are_thorough(doubts, grid, flow)
   proved require grid.has_true_gaps() and is_land(grid, point) and are_spills(known, grid, flow)
   claim terminates
   claim is_pit_at(result, grid, flow, doubts, point)
@@ -49,6 +50,7 @@ pub fn Pit.at(
   }
 
   proof takes_in_more(grid, flow, point, spill)
+  proof is_marked_rightly(grid, flow, doubts, spill)
   Pit {
     depth: F64(flow.levels[point]) - F64(grid.ground[point]),
     spill: grid.cell_at(spill),
@@ -74,6 +76,7 @@ pub fn PitFinder.pit_at(
   point: Int,
 ) -> Pit? {
   proved require flow.drains(grid) and flow.fills_pits(grid) and are_counted(counts, grid, flow)
+  proved require are_thorough(doubts, grid, flow)
   proved require grid.has_true_gaps() and is_land(grid, point) and @is_sound(grid, flow)
   claim @is_sound(grid, flow) and is_pit_at(result, grid, flow, doubts, point)
 
@@ -109,16 +112,15 @@ spec fn passes_no_dry_cell(grid: Grid, flow: Flow, start: Int, index: Int) -> Bo
   }
 }
 
-// There's a pit exactly if the point is under water, and it has the doubts of its spill.
+// There's a pit exactly if the point is under water, and it has the mark of its spill's catchment.
 pub spec fn is_pit_at(report: Pit?, grid: Grid, flow: Flow, doubts: [Doubts], point: Int) -> Bool {
   pit = report else return not is_under_water(grid, flow, point)
   pit.is_true_of(grid, flow, point)
-    and doubts.get(index_at(grid, pit.spill)) is some(own)
-    and pit.coverage == own.coverage()
+    and is_mark_at(pit.coverage, grid, flow, doubts, index_at(grid, pit.spill))
 }
 
 // Whether a cell has an elevation, and its filled elevation is higher.
-pub spec fn is_under_water(grid: Grid, flow: Flow, index: Int) -> Bool {
+spec fn is_under_water(grid: Grid, flow: Flow, index: Int) -> Bool {
   grid.kinds.get(index) == Kind.surveyed
     and flow.levels.get(index) is some(level)
     and level > grid.ground[index]
@@ -130,7 +132,7 @@ spec fn is_dry(grid: Grid, flow: Flow, index: Int) -> Bool {
 
 // The depth is the point's, the spill is the first dry cell below it, and the area is the spill's.
 // All the land that drains to the point drains there too.
-pub spec fn Pit.is_true_of(self, grid: Grid, flow: Flow, point: Int) -> Bool {
+spec fn Pit.is_true_of(self, grid: Grid, flow: Flow, point: Int) -> Bool {
   spill = index_at(grid, @spill)
   is_under_water(grid, flow, point)
     and identical(@depth, F64(flow.levels[point]) - F64(grid.ground[point]))
