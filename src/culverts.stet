@@ -2,10 +2,10 @@
 
 part proofs/culverts
 
-import ./doubts { Coverage, Doubts, are_thorough, is_mark_at, is_marked_rightly }
-import ./flood { Flow, are_counted }
+import ./doubts { Coverage, Doubts, is_mark_at, is_marked_rightly }
+import ./flood { Flow }
 import ./grid { Cell, Grid, exact_area, index_at, is_land, step }
-import ./pit { Pit, PitFinder, is_pit_at }
+import ./pit { Pit, PitFinder, is_pit_at, is_worked_out }
 import ./placing { Placement }
 
 pub data CulvertReport {
@@ -36,17 +36,15 @@ pub fn report(
   doubts: [Doubts],
   placements: [Placement],
 ) -> List<CulvertReport> {
-  proved require flow.drains(grid)
-    and are_counted(counts, grid, flow)
-    and are_laid(placements, grid)
-  proved require flow.fills_pits(grid) and grid.has_true_gaps() and are_thorough(doubts, grid, flow)
+  proved require is_worked_out(grid, flow, counts, doubts) and are_laid(placements, grid)
   claim result.size == placements.size
   claim every at, each in result { each.is_true_of(grid, flow, doubts, placements, at) }
 
   if placements.is_empty() { return [] }
 
-  pits = inlet_pits(grid, flow, counts, doubts, placements)
-  firsts = first_culverts(grid, flow, placements)
+  inlets = placements.map(ends => inlet_of(grid, flow, ends))
+  pits = inlet_pits(grid, flow, counts, doubts, inlets)
+  firsts = first_culverts(grid, flow, inlets, proof_only(placements))
   var direct_counts = List.filled(placements.size + 1, 0)
   for index, first in firsts {
     invariant every at in 0..placements.size {
@@ -58,7 +56,7 @@ pub fn report(
 
   var reports = List<CulvertReport>()
   for at, ends in placements {
-    intake = inlet_of(grid, flow, ends).map(inlet => {
+    intake = inlets[at].map(inlet => {
       proof is_marked_rightly(grid, flow, doubts, inlet)
       next = firsts[flow.receiver(grid, inlet)]
       Intake {
@@ -91,40 +89,46 @@ fn inlet_pits(
   flow: Flow,
   counts: [u32],
   doubts: [Doubts],
-  placements: [Placement],
+  inlets: [Int?],
 ) -> List<Pit?> {
-  proved require flow.drains(grid) and flow.fills_pits(grid) and are_counted(counts, grid, flow)
-  proved require grid.has_true_gaps()
-    and are_laid(placements, grid)
-    and are_thorough(doubts, grid, flow)
-  claim result.size == placements.size
+  proved require is_worked_out(grid, flow, counts, doubts)
+  proved require every inlet in inlets {
+    if inlet is some(index) { is_land(grid, index) }
+  }
+
+  claim result.size == inlets.size
   claim every at, pit in result {
-    is_pit_at(pit, grid, flow, doubts, inlet_index(grid, flow, placements[at]))
+    if inlets[at] is some(index) { is_pit_at(pit, grid, flow, doubts, index) }
   }
 
   var finder = PitFinder.new(grid), pits = List<Pit?>()
-  for ends in placements {
+  for inlet in inlets {
     pits.push(
-      if inlet_of(grid, flow, ends) is some(inlet) {
-        finder.pit_at(grid, flow, counts, doubts, inlet)
-      } else {
-        none
-      }
+      if inlet is some(index) { finder.pit_at(grid, flow, counts, doubts, index) } else { none }
     )
   }
 
   pits
 }
 
-// For each index, the first culvert that its water passes through, or `placements.size` for none.
+// For each index, the first culvert that its water passes through, or `inlets.size` for none.
 // One pass does for them all, where following each culvert's water could cross the map each time.
-fn first_culverts(grid: Grid, flow: Flow, placements: [Placement]) -> List<u32> {
-  proved require flow.drains(grid) and are_laid(placements, grid)
+fn first_culverts(
+  grid: Grid,
+  flow: Flow,
+  inlets: [Int?],
+  placements: ProofOnly<[Placement]>,
+) -> List<u32> {
+  proved require flow.drains(grid) and are_laid(placements, grid) and inlets.size == placements.size
+  proved require every at, inlet in inlets {
+    (inlet else -1) == inlet_index(grid, flow, placements[at]) and inlet != -1
+  }
+
   claim result.size == grid.kinds.size
   claim every i, first in result { first == first_culvert(grid, flow, placements, i) }
 
-  var firsts = List.filled(grid.size(), u32(placements.size))
-  for at, ends in placements {
+  var firsts = List.filled(grid.size(), u32(inlets.size))
+  for at, inlet in inlets {
     invariant every i, first in firsts {
       first
         == if entered_at(grid, flow, placements, i) < at {
@@ -134,7 +138,7 @@ fn first_culverts(grid: Grid, flow: Flow, placements: [Placement]) -> List<u32> 
         }
     }
 
-    if inlet_of(grid, flow, ends) is some(inlet) { firsts[inlet] = u32(at) }
+    if inlet is some(index) { firsts[index] = u32(at) }
   }
 
   for done, index in flow.order {
@@ -147,7 +151,7 @@ fn first_culverts(grid: Grid, flow: Flow, placements: [Placement]) -> List<u32> 
         }
     }
 
-    if firsts[index] == placements.size { firsts[index] = firsts[flow.receiver(grid, index)] }
+    if firsts[index] == inlets.size { firsts[index] = firsts[flow.receiver(grid, index)] }
   }
 
   firsts

@@ -17,37 +17,20 @@ pub data Pit {
   coverage: Coverage,
 }
 
-// The pit at this cell, or none if the cell isn't under water. `known` may have the spills of some
-// indexes, with 0 for the rest.
-pub fn Pit.at(
-  grid: Grid,
-  flow: Flow,
-  counts: [u32],
-  doubts: [Doubts],
-  point: Int,
-  known: [u32] = [],
-) -> Pit? {
-  proved require flow.drains(grid) and flow.fills_pits(grid) and are_counted(counts, grid, flow)
-  proved require are_thorough(doubts, grid, flow)
-  proved require grid.has_true_gaps() and is_land(grid, point) and are_spills(known, grid, flow)
+// The pit at this cell, or none if the cell isn't under water.
+pub fn Pit.at(grid: Grid, flow: Flow, counts: [u32], doubts: [Doubts], point: Int) -> Pit? {
+  proved require is_worked_out(grid, flow, counts, doubts) and is_land(grid, point)
   claim terminates
   claim is_pit_at(result, grid, flow, doubts, point)
 
-  if grid.kinds[point] == :gap or not flow.is_filled(grid, point) { return none }
+  if not is_submerged(grid, flow, point) { return none }
+  Pit.of(grid, flow, counts, doubts, point, find_spill(grid, flow, point))
+}
 
-  var spill = point
-  while grid.kinds[spill] == :gap or flow.is_filled(grid, spill) {
-    invariant passes_no_dry_cell(grid, flow, point, spill)
-    decreases flow.rank(spill)
-
-    if known.get(spill) is some(found) and found != 0 {
-      proof drains_on(grid, flow, point, spill, found)
-      spill = found
-    } else {
-      proof flood.drains_further(flow, grid, point, spill)
-      spill = flow.receiver(grid, spill)
-    }
-  }
+fn Pit.of(grid: Grid, flow: Flow, counts: [u32], doubts: [Doubts], point: Int, spill: Int) -> Pit {
+  proved require is_worked_out(grid, flow, counts, doubts)
+  proved require is_under_water(grid, flow, point) and is_spill(grid, flow, point, spill)
+  claim is_pit_at(result, grid, flow, doubts, point)
 
   proof takes_in_more(grid, flow, point, spill)
   proof is_marked_rightly(grid, flow, doubts, spill)
@@ -59,14 +42,45 @@ pub fn Pit.at(
   }
 }
 
-// Finds the pits at many cells. They may share one long way to a spill, so it follows each way
-// once.
-pub type PitFinder { known: List<u32> }
-
-pub fn PitFinder.new(grid: Grid) -> PitFinder {
-  PitFinder { known: List.filled(grid.size(), u32(0)) }
+// A gap has no elevation, so it's neither of these.
+fn is_submerged(grid: Grid, flow: Flow, index: Int) -> Bool {
+  grid.kinds[index] != :gap and flow.is_filled(grid, index)
 }
 
+fn is_dry_ground(grid: Grid, flow: Flow, index: Int) -> Bool {
+  grid.kinds[index] != :gap and not flow.is_filled(grid, index)
+}
+
+fn find_spill(grid: Grid, flow: Flow, point: Int) -> Int {
+  proved require flow.drains(grid) and flow.fills_pits(grid)
+  proved require grid.has_true_gaps() and is_land(grid, point)
+  claim terminates
+  claim is_spill(grid, flow, point, result)
+
+  var index = point
+  while not is_dry_ground(grid, flow, index) {
+    invariant passes_no_dry_cell(grid, flow, point, index)
+    decreases flow.rank(index)
+
+    proof flood.drains_further(flow, grid, point, index)
+    index = flow.receiver(grid, index)
+  }
+
+  index
+}
+
+// Finds the pits at many cells. They may share one long way to a spill, so it remembers the spill
+// of each index that it passes. That takes a list as large as the grid, which one cell isn't worth.
+pub type PitFinder { spills: List<u32> }
+
+// This index is in the margin, so it's never a spill. An optional would double the list's memory.
+const unknown: u32 = 0
+
+pub fn PitFinder.new(grid: Grid) -> PitFinder {
+  PitFinder { spills: List.filled(grid.size(), unknown) }
+}
+
+// The same as `Pit.at`.
 pub fn PitFinder.pit_at(
   edit self,
   grid: Grid,
@@ -75,32 +89,70 @@ pub fn PitFinder.pit_at(
   doubts: [Doubts],
   point: Int,
 ) -> Pit? {
-  proved require flow.drains(grid) and flow.fills_pits(grid) and are_counted(counts, grid, flow)
-  proved require are_thorough(doubts, grid, flow)
-  proved require grid.has_true_gaps() and is_land(grid, point) and @is_sound(grid, flow)
+  proved require is_worked_out(grid, flow, counts, doubts) and is_land(grid, point)
+  proved require @is_sound(grid, flow)
   claim @is_sound(grid, flow) and is_pit_at(result, grid, flow, doubts, point)
 
-  pit = try Pit.at(grid, flow, counts, doubts, point, @known)
-  spill = grid.index_of(pit.spill)
-  var index = point
-  while index != spill and @known[index] == 0 {
-    invariant @is_sound(grid, flow) and passes_no_dry_cell(grid, flow, index, spill)
+  if not is_submerged(grid, flow, point) { return none }
 
-    @known[index] = u32(spill)
+  spill = @look_up_spill(grid, flow, point)
+  @remember(grid, flow, point, spill)
+  Pit.of(grid, flow, counts, doubts, point, spill)
+}
+
+// Follows the water only until it joins a way that has been followed before.
+fn PitFinder.look_up_spill(self, grid: Grid, flow: Flow, point: Int) -> Int {
+  proved require flow.drains(grid) and flow.fills_pits(grid)
+  proved require grid.has_true_gaps() and is_land(grid, point) and @is_sound(grid, flow)
+  claim terminates
+  claim is_spill(grid, flow, point, result)
+
+  var index = point
+  while not is_dry_ground(grid, flow, index) {
+    invariant passes_no_dry_cell(grid, flow, point, index)
+    decreases flow.rank(index)
+
+    if @spills[index] != unknown {
+      proof drains_on(grid, flow, point, index, @spills[index])
+      return @spills[index]
+    }
+
+    proof flood.drains_further(flow, grid, point, index)
     index = flow.receiver(grid, index)
   }
 
-  pit
+  index
+}
+
+fn PitFinder.remember(edit self, grid: Grid, flow: Flow, point: Int, spill: Int) {
+  proved require flow.drains(grid) and @is_sound(grid, flow) and is_spill(grid, flow, point, spill)
+  claim @is_sound(grid, flow)
+
+  var index = point
+  while index != spill and @spills[index] == unknown {
+    invariant @is_sound(grid, flow) and passes_no_dry_cell(grid, flow, index, spill)
+
+    @spills[index] = u32(spill)
+    index = flow.receiver(grid, index)
+  }
 }
 
 pub spec fn PitFinder.is_sound(self, grid: Grid, flow: Flow) -> Bool {
-  are_spills(@known, grid, flow)
+  every i, spill in @spills { spill == unknown or is_spill(grid, flow, i, spill) }
 }
 
-spec fn are_spills(known: [u32], grid: Grid, flow: Flow) -> Bool {
-  every i, spill in known {
-    spill == 0 or passes_no_dry_cell(grid, flow, i, spill) and is_dry(grid, flow, spill)
-  }
+// What a terrain knows about its water, all of which a report on a pit relies on.
+pub spec fn is_worked_out(grid: Grid, flow: Flow, counts: [u32], doubts: [Doubts]) -> Bool {
+  grid.has_true_gaps()
+    and flow.drains(grid)
+    and flow.fills_pits(grid)
+    and are_counted(counts, grid, flow)
+    and are_thorough(doubts, grid, flow)
+}
+
+// Whether `spill` is the first dry cell that water from `start` comes to.
+spec fn is_spill(grid: Grid, flow: Flow, start: Int, spill: Int) -> Bool {
+  passes_no_dry_cell(grid, flow, start, spill) and is_dry(grid, flow, spill)
 }
 
 // Water from `start` comes to `index`, and to no dry cell before that.
@@ -137,13 +189,7 @@ spec fn Pit.is_true_of(self, grid: Grid, flow: Flow, point: Int) -> Bool {
   is_under_water(grid, flow, point)
     and identical(@depth, F64(flow.levels[point]) - F64(grid.ground[point]))
     and grid.contains(@spill)
-    and is_dry(grid, flow, spill)
-    and flow.drains_to(grid, point, spill)
-    and (every other: Int {
-      if flow.drains_to(grid, point, other) and is_dry(grid, flow, other) {
-        flow.drains_to(grid, spill, other)
-      }
-    })
+    and is_spill(grid, flow, point, spill)
     and identical(@area, exact_area(grid, flow.drained_count(grid, spill)))
     and every start: Int {
       if flow.drains_to(grid, start, point) { flow.drains_to(grid, start, spill) }
