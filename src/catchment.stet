@@ -4,7 +4,9 @@ part proofs/catchment
 
 import ./doubts { Coverage }
 import ./flood { Flow }
-import ./grid { Cell, Direction, Grid, Kind, exact_area, index_at, is_gap, is_land, step }
+import ./grid {
+  Cell, Direction, Grid, Kind, eight_neighbors, exact_area, index_at, is_gap, is_land, step,
+}
 import ./outline { Boundary }
 import ./pit { Pit }
 
@@ -43,18 +45,17 @@ pub fn Catchment.of(
     proof feeders_share_out(grid, flow, index)
     cells.push(grid.cell_at(index))
     if grid.kinds[index] == :gap { gap_count += 1 }
-    for at in 0..Int(Direction.pipe) {
+    for at, way in eight_neighbors {
       invariant every waiting in pending { is_land(grid, waiting) }
       invariant every start in 0..grid.kinds.size {
         times_found(grid, flow, cells, pending, start) + ways_in(grid, flow, start, index, at)
           == Int(flow.drains_to(grid, start, outlet))
       }
 
-      way = Direction.all[at]
       if flow.is_fed_from(grid, index, way) { pending.push(grid.neighbor(index, way)) }
     }
 
-    // That loop is only unrolled if the pipe is left out of it.
+    // Water can come by a pipe too, but a loop over all nine directions isn't unrolled.
     if flow.is_fed_from(grid, index, :pipe) { pending.push(grid.neighbor(index, :pipe)) }
   }
 

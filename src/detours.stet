@@ -6,7 +6,7 @@
 // can also drown a pipe, whose upper end then drains by the steepest way like any other cell.
 
 import ./flood { Flow, are_rival_ways, is_steeper }
-import ./grid { Direction, Grid }
+import ./grid { Direction, Grid, eight_neighbors }
 
 data Marks {
   // Water that comes here could cross the flat or the pit at this level in any direction.
@@ -113,7 +113,7 @@ fn Detours.take_rivals(edit self, grid: Grid, top: Int, down: Direction, is_forc
 // If a pipe's ends are side by side, two directions make the same step. Ties go by the earlier.
 fn earliest_way(grid: Grid, from: Int, way: Direction) -> Direction {
   if way != :pipe { return way }
-  for other in Direction.all {
+  for other in eight_neighbors {
     if grid.neighbor(from, other) == grid.neighbor(from, way) { return other }
   }
 

@@ -12,7 +12,7 @@ part proofs/doubts
 import graph { UnionFind }
 import ./detours { Detours }
 import ./flood { Flow }
-import ./grid { Cell, Direction, Grid, Kind, index_at, is_gap, is_land, step }
+import ./grid { Cell, Direction, Grid, Kind, eight_neighbors, index_at, is_gap, is_land, step }
 import ./placing { Leeway }
 
 // The reasons why more land may drain to a point than the grid shows. Several can hold at once.
@@ -146,7 +146,7 @@ fn own_doubts(grid: Grid, index: Int) -> Doubts {
   Doubts {
     reaches_edge: grid.way_off(index) is not none,
     reaches_gap: grid.kinds[index] == :gap
-      or Direction.all.any(way => grid.kinds[grid.neighbor(index, way)] == :gap),
+      or eight_neighbors.any(way => grid.kinds[grid.neighbor(index, way)] == :gap),
   }
 }
 

@@ -44,6 +44,19 @@ pub table Direction | columns: Int | rows: Int | length: F32 {
   pipe              | 0            | 0         | 0.0
 }
 
+// The directions without the pipe. A loop over these stays on the surface, while one over
+// `Direction.all` follows a pipe too.
+pub const eight_neighbors: [Direction; 8] = [
+  :east,
+  :south,
+  :west,
+  :north,
+  :south_east,
+  :south_west,
+  :north_west,
+  :north_east,
+]
+
 pub table Direction.opposite(self) -> Direction {
   :east       => :west
   :south      => :north
@@ -173,7 +186,7 @@ fn remove_open_gaps(edit kinds: [Kind], stride: Int) {
     invariant every i in 0..start { is_shut(kinds, stride, i) }
 
     if kinds[start] != :gap { continue }
-    if not Direction.all.any(way => kinds[start + offset(way, stride)] == :off_map) { continue }
+    if not eight_neighbors.any(way => kinds[start + offset(way, stride)] == :off_map) { continue }
 
     kinds[start] = :off_map
     pending.push(start)
@@ -183,7 +196,7 @@ fn remove_open_gaps(edit kinds: [Kind], stride: Int) {
       invariant every i in pending { 0 <= i < kinds.size and kinds[i] == :off_map }
       invariant every i in 0..start { is_shut_but_for(kinds, stride, i, pending) }
 
-      for at, way in Direction.all {
+      for at, way in eight_neighbors {
         invariant only_opens_gaps(old kinds, kinds) and keeps_enclosed(old kinds, kinds, stride)
         invariant kinds[start] == :off_map and kinds[index] == :off_map
         invariant every i in pending { 0 <= i < kinds.size and kinds[i] == :off_map }
@@ -230,7 +243,7 @@ pub fn Grid.index_of(self, cell: Cell) -> Int {
   claim result == index_at(self, cell) and 0 <= result < @kinds.size
   claim @cell_at(result) == cell
 
-  (cell.row + 1) * (@columns + 2) + cell.column + 1
+  @index_with_margin(cell)
 }
 
 // The same, for a cell that may be in the margin.
@@ -282,6 +295,7 @@ pub fn Grid.is_on_map(self, index: Int) -> Bool { @kinds[index] != :off_map }
 
 // The first direction in which a single step leaves the map, if there is one.
 pub fn Grid.way_off(self, index: Int) -> Direction? {
+  proved require is_land(self, index)
   claim if result is some(way) {
     0 <= step(self, index, way) < @kinds.size and not is_land(self, step(self, index, way))
   }
@@ -290,8 +304,8 @@ pub fn Grid.way_off(self, index: Int) -> Direction? {
     every way: Direction { is_land(self, step(self, index, way)) }
   }
 
-  // A pipe never does, so there's no need to look for one.
-  for way in Direction.all {
+  // A pipe never does, since both of its ends are surveyed.
+  for way in eight_neighbors {
     if not @is_on_map(index + @offsets[Int(way)]) { return way }
   }
 

@@ -47,3 +47,7 @@ test "a cell and its index name the same place" {
   expect grid.cell_at(grid.index_of(cell)) == cell
   expect grid.ground[grid.index_of(cell)] == F32(cell.row * 3 + cell.column)
 }
+
+test "the eight neighbors are all the directions but the pipe, in their order" {
+  expect eight_neighbors[..] == Direction.all.filter(way => way != :pipe)
+}

@@ -2,7 +2,7 @@
 
 part leeway, proofs/placing
 
-import ./grid { Cell, Direction, Grid, Kind, index_at, squared_distance }
+import ./grid { Cell, Direction, Grid, Kind, eight_neighbors, index_at, squared_distance }
 import ./snap { Snap }
 import ./territories { share_out }
 
@@ -140,7 +140,7 @@ fn reach_from(grid: Grid, start: Int, territory: [u32], edit is_open: [Bool]) ->
     invariant every each in reached { grid.kinds.get(each) == Kind.surveyed }
 
     done += 1
-    for way in Direction.all[..Int(Direction.pipe)] {
+    for way in eight_neighbors {
       invariant 0 < done <= reached.size and reached[done - 1] == index
 
       neighbor = grid.neighbor(index, way)
