@@ -2,14 +2,18 @@
 # Builds the crate, and runs the Rust caller's tests against it.
 set -eu
 
-stet build --lib rust drainage.stet -o dist/rust
-cargo test --offline --quiet --manifest-path hosts/rust/Cargo.toml
+cargo_host() {
+  action=$1
+  shift
+  cargo "$action" --offline --quiet --manifest-path hosts/rust/Cargo.toml "$@"
+}
 
-cargo run --offline --quiet --manifest-path hosts/rust/Cargo.toml -- valley 100 140 dist/map.bmp |
-  grep 'The point moved'
-cargo run --offline --quiet --manifest-path hosts/rust/Cargo.toml -- valley 120 20 dist/map.bmp |
-  grep 'The point is in a pit'
-cargo run --offline --quiet --manifest-path hosts/rust/Cargo.toml -- valley 100 140 dist/map.bmp |
-  grep 'Water enters at'
-cargo run --offline --quiet --manifest-path hosts/rust/Cargo.toml -- valley 100 140 dist/map.bmp |
-  grep 'The inlet is in a pit'
+stet build --lib rust drainage.stet -o dist/rust
+cargo_host test
+
+cargo_host run -- valley 100 140 dist/map.bmp >dist/report.txt
+for line in 'The point moved' 'Water enters at' 'The inlet is in a pit'; do
+  grep "$line" dist/report.txt
+done
+
+cargo_host run -- valley 120 20 dist/map.bmp | grep 'The point is in a pit'

@@ -8,6 +8,10 @@ pub const CELL_SIZE: f64 = 10.0;
 /// How far the end of a culvert may move, in meters.
 const CULVERT_RADIUS: f64 = 20.0;
 
+/// A dip in a road is lower than this many cells on each side of it. That passes over small bumps,
+/// and keeps culverts over twice `CULVERT_RADIUS` apart, so their ends never want the same cell.
+const DIP_REACH: usize = 4;
+
 /// A square grid of elevations, row by row, and its culverts.
 pub struct Land {
     pub side: usize,
@@ -58,9 +62,10 @@ impl Land {
     /// Adds a road on a 3 m bank along a row, with a culvert roughly at each dip.
     pub fn with_road(mut self, row: usize) -> Land {
         let road = &mut self.elevations[row * self.side..][..self.side];
-        for (start, stretch) in road.windows(9).enumerate() {
-            if (0..9).all(|i| i == 4 || stretch[4] < stretch[i]) {
-                let (column, row) = (start as i64 + 4, row as i64);
+        for (start, stretch) in road.windows(2 * DIP_REACH + 1).enumerate() {
+            let middle = stretch[DIP_REACH];
+            if (0..stretch.len()).all(|i| i == DIP_REACH || middle < stretch[i]) {
+                let (column, row) = ((start + DIP_REACH) as i64, row as i64);
                 self.culverts.push(Culvert {
                     a: cell(column, row - 2),
                     b: cell(column, row + 2),

@@ -3,7 +3,7 @@
 use mapper::{cell, Land, CELL_SIZE};
 use std::time::{Duration, Instant};
 use std::{env, f64::consts::TAU, sync::mpsc, thread};
-use stet_drainage::{Cell, Corner, Culvert};
+use stet_drainage::{Catchment, Cell, Corner, Culvert, CulvertReport, Stream};
 
 fn side() -> usize {
     env::var("SIDE").map_or(2000, |side| side.parse().unwrap())
@@ -14,14 +14,15 @@ fn enclosed_cells(ring: &[Corner]) -> i64 {
     ring.windows(2).map(|p| p[0].x * (p[1].y - p[0].y)).sum()
 }
 
-fn exercise(name: &str, land: Land) {
+/// Makes a call, and prints how long it took.
+fn timed<T>(name: &str, what: &str, call: impl FnOnce() -> T) -> T {
     let start = Instant::now();
-    let terrain = land.terrain().unwrap();
-    let built = start.elapsed();
+    let result = call();
+    println!("{name}: {what} in {:.1?}", start.elapsed());
+    result
+}
 
-    let start = Instant::now();
-    let culverts = terrain.culverts().unwrap();
-    let listed = start.elapsed();
+fn check_culverts(culverts: &[CulvertReport], land: &Land) {
     assert_eq!(culverts.len(), land.culverts.len());
     for (number, culvert) in culverts.iter().enumerate() {
         let intakes = culverts.iter().flat_map(|other| &other.intake);
@@ -32,46 +33,52 @@ fn exercise(name: &str, land: Land) {
             above.map(|other| other.area).sum()
         );
     }
+}
 
-    let start = Instant::now();
-    let drawn = terrain.streams_at_least(0.0, 50.0).unwrap();
-    let thinned = start.elapsed();
-    let long_count = drawn.into_iter().filter(|each| each.length >= 50.0).count();
+const MIN_LENGTH: f64 = 50.0;
 
-    // With no least area, every cell is a stream, so the mouths share out the whole map.
-    let start = Instant::now();
-    let mut mouths = terrain.streams(0.0).unwrap();
-    println!(
-        "{name}: streams in {:.1?}, or {thinned:.1?} with a least length",
-        start.elapsed()
-    );
-    assert_eq!(
-        mouths.iter().filter(|each| each.length >= 50.0).count(),
-        long_count
-    );
-    mouths.retain(|stream| stream.flows_into.is_none());
+fn count_long(streams: &[Stream]) -> usize {
+    let lengths = streams.iter().map(|stream| stream.length);
+    lengths.filter(|&length| length >= MIN_LENGTH).count()
+}
+
+/// With no least area, every cell is a stream, so the mouths share out the whole map.
+fn check_mouths(mouths: &[Stream], land: &Land) {
     let total: f64 = mouths.iter().map(|mouth| mouth.area).sum();
     assert_eq!(total, (land.side as f64 * CELL_SIZE).powi(2));
+}
 
-    let largest = mouths.iter().max_by_key(|mouth| mouth.area as u64).unwrap();
-    let mouth = largest.cells.last().unwrap();
-    let start = Instant::now();
-    let (_, catchment) = terrain.catchment_near(mouth, 0.0, f64::INFINITY).unwrap();
-    println!(
-        "{name}: built in {built:.1?}, culverts in {listed:.1?}, largest catchment in {:.1?}",
-        start.elapsed()
-    );
-
+fn check_catchment(catchment: &Catchment, area: f64) {
     let pieces = catchment.boundary.pieces.iter();
     let rings = pieces.flat_map(|piece| piece.holes.iter().chain([&piece.outline]));
     let enclosed: i64 = rings.map(|ring| enclosed_cells(ring)).sum();
-    assert_eq!(catchment.area, largest.area);
+    assert_eq!(catchment.area, area);
     assert_eq!(catchment.area, enclosed as f64 * CELL_SIZE * CELL_SIZE);
+}
+
+fn exercise(name: &str, land: Land) {
+    let terrain = timed(name, "built", || land.terrain().unwrap());
+    let culverts = timed(name, "culverts", || terrain.culverts().unwrap());
+    check_culverts(&culverts, &land);
+
+    let long_count = count_long(&timed(name, "streams with a least length", || {
+        terrain.streams_at_least(0.0, MIN_LENGTH).unwrap()
+    }));
+    let mut streams = timed(name, "streams", || terrain.streams(0.0).unwrap());
+    assert_eq!(count_long(&streams), long_count);
+    streams.retain(|stream| stream.flows_into.is_none());
+    check_mouths(&streams, &land);
+
+    let largest = streams.iter().max_by_key(|each| each.area as u64).unwrap();
+    let mouth = largest.cells.last().unwrap();
+    let (_, catchment) = timed(name, "largest catchment", || {
+        terrain.catchment_near(mouth, 0.0, f64::INFINITY).unwrap()
+    });
+    check_catchment(&catchment, largest.area);
+
     assert_eq!(terrain.flow_path(&largest.cells[0]).unwrap(), largest.cells);
-    assert_eq!(
-        terrain.filled_elevations().unwrap().len(),
-        land.elevations.len()
-    );
+    let filled = terrain.filled_elevations().unwrap();
+    assert_eq!(filled.len(), land.elevations.len());
 }
 
 #[test]
