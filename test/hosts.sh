@@ -17,3 +17,9 @@ for line in 'The point moved' 'Water enters at' 'The inlet is in a pit'; do
 done
 
 cargo_host run -- valley 120 20 dist/map.bmp | grep 'The point is in a pit'
+
+# README.md shows the example as it is, and what it prints.
+readme_block() { sed -n "/^\`\`\`$1\$/,/^\`\`\`\$/p" README.md | sed '1d;$d'; }
+readme_block rust | diff - hosts/rust/examples/culvert.rs
+cargo_host run --example culvert >dist/example.txt
+readme_block text | diff - dist/example.txt
