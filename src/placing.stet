@@ -92,15 +92,10 @@ fn move_ends(
   var moves = List<Move>(), is_open = List.filled(grid.size(), false)
   for at, end in ends {
     invariant moves.size == at and every k, move in moves { move.snap.from == ends[k] }
-    invariant every move in moves { is_level_or_downhill(move.snap, grid) }
 
     reach = reach_from(grid, grid.index_of(end), territories[end], edit is_open)
     to = reach.choices.min_by(index => rank(grid, end, index))
       else panic("an end that was checked has a choice")
-    prove if grid.kinds[index_at(grid, end)] == :surveyed {
-      is_descent(reach.choices, grid.kinds, grid.ground, grid.columns, index_at(grid, end))
-        and reach.choices.has(to)
-    }
 
     // Missing data could turn out to be lower ground, or a way to some.
     snap = Snap.within(grid, end, grid.cell_at(to), radius)

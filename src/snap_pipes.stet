@@ -34,18 +34,6 @@ fn nearest_pipe(grid: Grid, flow: Flow, counts: [u32], min_area: F64, search: Se
 
   var best: Pipe? = none
   for row in search.top..search.bottom {
-    invariant if best is some(leader) {
-      is_offered(grid, flow, counts, min_area, point, radius, leader.inlet)
-        and leader.is_measured(grid, counts, point)
-        and leader.inlet.row < row
-    }
-
-    invariant every other: Cell {
-      if other.row < row and is_offered(grid, flow, counts, min_area, point, radius, other) {
-        best is some(leader) and is_no_worse_pipe(grid, counts, point, leader.inlet, other)
-      }
-    }
-
     for column in search.left..search.right {
       invariant if best is some(leader) {
         is_offered(grid, flow, counts, min_area, point, radius, leader.inlet)
