@@ -259,7 +259,8 @@ that are only tested. To check them all, run `stet prove --thorough` and `stet t
 - **Catchments.** The area is that of just the cells whose `flow_path` passes the point, each counted
   once, and `gap_area` is that of the gaps among them. The boundary's rings, which are its outlines and holes, are
   closed. They pass once along each side between one of those cells and any other, and nowhere else. Which piece a
-  ring belongs to, which is its `outline`, the order of the pieces, and that a ring lists only its turns, are only tested.
+  ring belongs to, which is its `outline`, the order of the pieces, and that a ring lists only its turns, are only
+  tested.
 - **Streams.** `streams` covers every cell that drains at least `min_area`, and no other. Each stream follows the
   flow, and has the area that drains to it. It ends on the first cell of the one that it flows into, or else at
   the border. That streams are cut just at junctions, and share no other cell, is only tested.
@@ -269,10 +270,10 @@ that are only tested. To check them all, run `stet prove --thorough` and `stet t
   Measuring a stream's `length` is only tested.
 - **Snapping.** `catchment_near` moves a point to the nearest stream cell on the map, and in a tie to the
   one that drains least, unless a pipe whose inlet is a stream cell within the radius passes strictly nearer.
-  Then it moves to the inlet of the nearest such pipe, with the ties that Culverts gives. Either way, the cell is within the
-  radius, the distance is the one reported, and the catchment is that cell's. If the point is in the grid, and the
-  area and radius are zero or more, the call is refused only if no stream is within the radius. The formula for
-  the distance to a pipe's line is only tested.
+  Then it moves to the inlet of the nearest such pipe, and in a tie to the smaller and then the first. Either way,
+  the cell is within the radius, the distance is the one reported, and the catchment is that cell's. If the point is
+  in the grid, and the area and radius are zero or more, the call is refused only if no stream is within the radius.
+  The formula for the distance to a pipe's line is only tested.
 - **The mark.** A catchment or a stream is never called complete if water comes to it from a cell that
   touches the edge or a gap, and `reaches_edge` and `reaches_gap` are set exactly if that's so. A stream has
   the same mark as the catchment of its last cell above the junction. `may_take_overflow` is only tested,
